@@ -1,0 +1,97 @@
+// Mixes everyone on the belt into stereo. The same code feeds the speakers and a saved file.
+import math { pi, tau }
+import ../rules/belt
+import ../rules/routine { Routine }
+import ../rules/speed { steps_per_tile }
+import ../voice/recording { Tape }
+import ./hall { Hall }
+import ./playhead { Playhead }
+
+const singer_level = 0.7
+const echo_level = 0.07
+
+// Someone on the belt.
+pub data Part { routine: Routine, is_heard: Bool }
+
+type Singer { part: Part, head: Playhead = Playhead(), level: F64 = 0.0 }
+
+pub type Player {
+  tape: Tape = Tape { samples: [0.0], beat_samples: 1 },
+  singers: List<Singer> = [],
+  hall: Hall = Hall(),
+  instant: Size = 0,
+  is_playing: Bool = false,
+}
+
+pub fn Player.new() -> Player { Player {} }
+
+// How many beats have been played.
+pub fn Player.beats(self) -> F64 { F64(@instant) / F64(@tape.beat_samples) }
+
+pub fn Player.set_playing(edit self, is_playing: Bool) { @is_playing = is_playing }
+
+// A tape at another tempo goes on from the same beat.
+pub fn Player.load(edit self, take tape: Tape) {
+  beats = @beats()
+  @tape = tape
+  @seek(beats)
+}
+
+pub fn Player.cast(edit self, parts: [Part]) {
+  @singers.truncate(parts.size)
+  for i, part in parts {
+    if i < @singers.size { @singers[i].part = part } else { @singers.push(Singer { part }) }
+  }
+
+  @cue()
+}
+
+pub fn Player.seek(edit self, beats: F64) {
+  @instant = Size((beats * F64(@tape.beat_samples)).round().to_int_clamped(0, 1 << 50))
+  @cue()
+}
+
+fn Player.cue(edit self) {
+  for edit singer in @singers { singer.head.cue(@tape, singer.part.routine, @instant) }
+}
+
+// The block has left and right samples in turn. While paused, the playheads stand still.
+pub fn Player.fill(edit self, edit block: [F32]) {
+  balances = @singers.map(singer => @balance_of(singer.part.routine))
+  for frame in 0..block.size / 2 {
+    var left = 0.0, right = 0.0
+    for i, edit singer in @singers {
+      sample = singer.sing(@tape, @instant)
+      left += sample * balances[i].0
+      right += sample * balances[i].1
+    }
+
+    (left_echo, right_echo) = @hall.echo(left + right)
+    block[2 * frame] = softened(left + left_echo * echo_level)
+    block[2 * frame + 1] = softened(right + right_echo * echo_level)
+    if @is_playing { @instant += 1 }
+  }
+}
+
+// Someone who joins or leaves fades over a few milliseconds.
+fn Singer.sing(edit self, tape: Tape, instant: Size) -> F64 {
+  wanted = if @part.is_heard { singer_level } else { 0.0 }
+  @level = playhead.settled(@level + (wanted - @level) * 0.01)
+  @head.play(tape, @part.routine, instant) * @level
+}
+
+// How loud someone is on the left and on the right, by where they're seen in the hall.
+fn Player.balance_of(self, routine: Routine) -> (F64, F64) {
+  steps = F64(routine.distance_at(@instant, @tape.beat_samples)) / F64(@tape.beat_samples)
+  belt_steps = @tape.samples.size / @tape.beat_samples * steps_per_tile
+  across = (tau * belt.laps_round_hall(steps, @beats(), belt_steps)).sin()
+  angle = (1.0 + 0.6 * across) * pi / 4.0
+  (angle.cos(), angle.sin())
+}
+
+// Everyone at once can pass full scale, so the loudest samples are rounded off.
+fn softened(sample: F64) -> F32 {
+  knee = 0.7
+  if sample.abs() <= knee { return F32(sample) }
+  F32((knee + (1.0 - knee) * ((sample.abs() - knee) / (1.0 - knee)).tanh()).copysign(sample))
+}

@@ -1,0 +1,77 @@
+import ../rules/speed { Speed }
+import ../voice/listening { loudness, strength }
+
+fn tone(beat_samples: Int) -> Tape {
+  samples = List.filled_by(8 * beat_samples, i => F32(0.4 * (tau * F64(i) / 80.0).sin()))
+  Tape { samples, beat_samples }
+}
+
+fn part(speed: Speed, is_heard: Bool = true) -> Part {
+  Part { routine: Routine { speeds: [speed] }, is_heard }
+}
+
+// The tape is a tone of 400 Hz.
+fn playing(parts: [Part]) -> Player {
+  var player = Player()
+  player.load(tone(8000))
+  player.cast(parts)
+  player.set_playing(true)
+  player
+}
+
+fn listen(edit player: Player, samples: Size) -> (List<F32>, List<F32>) {
+  var left = List<F32>(), right = List<F32>(), block = List.filled(200, F32(0.0))
+  for _ in 0..samples / 100 {
+    player.fill(edit block)
+    for pair in block.chunks(2) {
+      left.push(pair[0])
+      right.push(pair[1])
+    }
+  }
+
+  (left, right)
+}
+
+test "everyone who's heard is in the mix, at their own pitch" {
+  var player = playing([part(60), part(90), part(120, is_heard: false)])
+  (left, _) = listen(edit player, 4000)
+  expect strength(left, 400.0) > 0.1 and strength(left, 600.0) > 0.1
+  expect strength(left, 800.0) < 0.01
+  expect player.beats() == 0.5
+}
+
+test "a pause keeps its place, and dies away" {
+  var player = playing([part(60)])
+  _ = listen(edit player, 4000)
+  player.set_playing(false)
+  expect loudness(listen(edit player, 32_000).0[30_000..]) < 0.0001
+  expect player.beats() == 0.5
+}
+
+test "a new tempo goes on from the same beat" {
+  var player = playing([part(60)])
+  player.seek(2.5)
+  player.load(tone(4000))
+  _ = listen(edit player, 2000)
+  expect player.beats() == 3.0
+}
+
+test "someone on the right of the hall is louder on the right" {
+  var player = playing([part(60)])
+  player.seek(1.5)
+  (left, right) = listen(edit player, 1000)
+  expect loudness(right) > 2.0 * loudness(left)
+}
+
+test "five in unison never pass full scale" {
+  var player = playing(List.filled(5, part(60)))
+  (left, right) = listen(edit player, 16_000)
+  expect (left + right).all(sample => F64(sample).abs() <= 1.0)
+}
+
+test "a player with no tape yet is silent" {
+  var player = Player()
+  player.cast([part(120)])
+  player.set_playing(true)
+  expect loudness(listen(edit player, 500).0) == 0.0
+}
