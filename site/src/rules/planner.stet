@@ -3,6 +3,7 @@
 // A harmony is a speed, so holding one carries a child ahead or leaves them behind. The planner
 // holds it for as long as it can, and spends the beats that are left on the way back. The belt is
 // a loop, so gaining or losing a whole lap is one way back.
+import json { Json }
 import ./routine { Routine, max_beats, total }
 import ./speed { Gait, Limit, Speed, steps_per_tile, walking }
 
@@ -16,12 +17,14 @@ pub type BeltSteps = Int where 1 <= it <= 10_000
 pub data Request { harmony: Speed, start: Beat, meeting: Beat, may_reverse: Bool }
   where start < meeting
 
+pub Request is Json
+
 pub data Proposal { routine: Routine, harmony_beats: Int }
 
 pub type Refusal = too_fast | too_soon
 
 // The speeds that a child may use on the way back.
-pub data Allowed { slowest: Speed, fastest: Speed } where slowest <= fastest
+pub data Allowed { slowest: Speed, fastest: Speed } where slowest <= 0 <= fastest
 
 // Both are at the same place on the belt, though one may have been round more often.
 pub spec fn is_in_step(routine: Routine, beat: Size, belt_steps: BeltSteps) -> Bool {
@@ -133,8 +136,8 @@ fn longest_hold(
   none
 }
 
-// Of the distances within reach that end `gap` steps round the loop, the one that's furthest
-// forward.
+// A distance within reach that ends `gap` steps round the loop. It's the shortest one forward if
+// that will do, and otherwise the shortest one backward.
 fn distance_for(gap: Int, beats: Beat, allowed: Allowed, belt_steps: BeltSteps) -> Int? {
   claim (result is not none) == can_cover(gap, beats, allowed, belt_steps)
   claim if result is some(distance) {
@@ -142,10 +145,12 @@ fn distance_for(gap: Int, beats: Beat, allowed: Allowed, belt_steps: BeltSteps) 
       and (distance - gap).floor_mod(belt_steps) == 0
   }
 
-  furthest = allowed.fastest * beats
-  distance = furthest - (furthest - gap).floor_mod(belt_steps)
-  prove (distance - gap).floor_mod(belt_steps) == 0
-  if distance >= allowed.slowest * beats { distance } else { none }
+  forward = gap.floor_mod(belt_steps)
+  backward = forward - belt_steps
+  prove (forward - gap).floor_mod(belt_steps) == 0 and (backward - gap).floor_mod(belt_steps) == 0
+  if forward <= allowed.fastest * beats { return forward }
+  if backward >= allowed.slowest * beats { return backward }
+  none
 }
 
 // Speeds that cover exactly this distance. Named ones are in tune, so they're tried first.

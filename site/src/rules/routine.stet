@@ -2,6 +2,7 @@
 //
 // A routine holds only speeds. Every place, whether it's drawn or heard, is added up from those
 // here, so there's no way to write down a jump.
+import json { Json }
 import ./speed { Speed, steps_per_tile, walking }
 
 pub const max_beats = 24
@@ -9,6 +10,7 @@ pub const max_beats = 24
 // One speed for each beat of a round. When the round ends, the routine starts again from wherever
 // it has got to.
 pub data Routine { speeds: List<Speed> } where 1 <= speeds.size <= max_beats
+pub Routine is Json
 
 // How many equal instants a beat is cut into, such as its samples of sound.
 pub type Resolution = Int where 1 <= it <= 100_000

@@ -1,4 +1,5 @@
 // Records a phrase and its tune as a loop of tape, with one beat of sound for each tile.
+import json { Json }
 import math { tau }
 import ./phrase { Tile }
 import ./signal { sample_rate, sample_seconds }
@@ -23,6 +24,9 @@ pub table Timbre | label: Str        | voice_level: F64 | chime_level: F64 {
   voice          | "Voice"           | 0.19             | 0.0
   chime          | "Chime"           | 0.0              | 0.42
 }
+
+pub Note is Json
+pub Timbre is Json
 
 // All that a tape depends on. The tune has a note for every tile.
 pub data Recording { tiles: List<Tile>, tune: List<Note>, timbre: Timbre, tempo: Tempo }

@@ -1,0 +1,97 @@
+// A child, whose routine is always within their speed limit.
+import json { Json }
+import ./planner { Beat, BeltSteps, Proposal, Request }
+import ./routine { Routine, max_beats }
+import ./speed { Limit, Speed, walking }
+
+// The number of beats in a round. A meeting needs one beat before it.
+pub type RoundLength = Int where 2 <= it <= max_beats
+
+pub type Child {
+  pub readonly routine: Routine,
+  pub readonly limit: Limit,
+  // What was last asked of the planner, which the routine may or may not follow.
+  pub readonly wish: Request,
+  pub readonly is_on_belt: Bool,
+}
+  claim every speed in @routine.speeds { -@limit <= speed <= @limit }
+  claim @wish.meeting < @routine.speeds.size
+
+pub Child is Json
+
+// A child who's waiting beside the belt, and would walk with the grown-up.
+pub fn Child.new(beats: RoundLength, limit: Limit) -> Child {
+  claim result.routine.beats() == beats
+
+  Child {
+    routine: Routine { speeds: List.filled(beats, walking) },
+    limit,
+    wish: Request { harmony: limit, start: 0, meeting: max(beats * 3 / 4, 1), may_reverse: true },
+    is_on_belt: false,
+  }
+}
+
+fn within(speed: Speed, limit: Limit) -> Speed {
+  claim result == speed.clamp(-limit, limit)
+
+  if speed > limit { limit } else if speed < -limit { -limit } else { speed }
+}
+
+pub fn Child.set_on_belt(edit self, is_on_belt: Bool) { @is_on_belt = is_on_belt }
+
+// Too fast a speed becomes the child's top speed. A beat past the end of the round is ignored.
+pub fn Child.set_speed(edit self, beat: Size, speed: Speed) {
+  if beat >= @routine.beats() { return }
+  @routine.speeds[beat] = within(speed, @limit)
+  @is_on_belt = true
+}
+
+// Slows down any beats that would now be too fast.
+pub fn Child.set_limit(edit self, limit: Limit) {
+  @routine = Routine { speeds: @routine.speeds.map(speed => within(speed, limit)) }
+  @limit = limit
+}
+
+// A longer round is filled out with walking.
+pub fn Child.resize(edit self, beats: RoundLength) {
+  claim @routine.beats() == beats
+
+  var speeds = copy @routine.speeds
+  speeds.truncate(beats)
+  speeds.grow_by(beats - speeds.size, walking)
+  @wish = fitted(@wish, beats)
+  @routine = Routine { speeds }
+}
+
+pub fn Child.set_wish(edit self, wish: Request) { @wish = fitted(wish, @routine.beats()) }
+
+fn fitted(wish: Request, beats: RoundLength) -> Request {
+  meeting = min(wish.meeting, beats - 1)
+  Request { ..wish, meeting, start: min(wish.start, meeting - 1) }
+}
+
+pub fn Child.proposal(self, belt_steps: BeltSteps) -> Proposal {
+  planner.propose(@routine, @wish, @limit, belt_steps)
+}
+
+// Takes up the proposed routine, or fails as the planner does.
+pub fn Child.follow_wish(edit self, belt_steps: BeltSteps) {
+  claim @routine.beats() == old @routine.beats() and @limit == old @limit
+  claim if succeeds { planner.is_in_step(@routine, @wish.meeting, belt_steps) }
+
+  @routine = @proposal(belt_steps).routine
+  @is_on_belt = true
+}
+
+// The first beat after the wished-for one on which a meeting would work.
+pub fn Child.later_meeting(self, belt_steps: BeltSteps) -> Beat? {
+  for meeting in @wish.meeting + 1..@routine.beats() {
+    _ = planner.propose(@routine, Request { ..@wish, meeting }, @limit, belt_steps) catch _ {
+      continue
+    }
+
+    return meeting
+  }
+
+  none
+}

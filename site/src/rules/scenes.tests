@@ -1,0 +1,27 @@
+import json
+import ./routine
+
+fn moves(scene: Scene, kid: Kid) -> List<(Int, Int)> {
+  speeds = scene.song().child(kid).routine.speeds
+  routine.moves_of(speeds).map(move => (Int(move.speed), move.beats))
+}
+
+test "the first scene has walking, riding and running backward" {
+  expect moves(:announcement, :mia) == [(90, 8), (0, 4), (60, 4)]
+  expect moves(:announcement, :theo) == [(30, 8), (0, 4), (60, 4)]
+  expect moves(:announcement, :juno) == [(0, 4), (120, 7), (-120, 1), (60, 4)]
+}
+
+test "in the planned scenes, every child on the belt meets Gran" {
+  planned = each(Scene.announcement, Scene.chord, Scene.round).song()
+  for kid in Kid.all {
+    child = planned.child(kid)
+    expect child.routine.lead_on(child.wish.meeting, planned.belt_steps()) == 0
+  }
+}
+
+test "every scene fits the belt, and can be saved and read back" {
+  scene = each(Scene.all).song()
+  expect not phrase.Phrase.of(scene.words).is_cut_short
+  expect json.try_decode<Song>(json.encode(scene)) == scene
+}

@@ -1,0 +1,73 @@
+// Everything that someone makes on the page: the phrase, its tune, and what each child does.
+import json { Json }
+import ../voice/phrase { Phrase, max_tiles }
+import ../voice/recording { Note, Recording, Tempo, Timbre }
+import ./child { Child, RoundLength }
+import ./planner { BeltSteps, Request }
+import ./routine { Routine }
+import ./speed { Limit, Speed, steps_per_tile }
+
+pub table Kid | title: Str | usual_limit: Limit {
+  mia         | "Mia"      | 120
+  theo        | "Theo"     | 120
+  juno        | "Juno"     | 120
+  pip         | "Pip"      | 90
+}
+
+// The field takes 120 characters, and none is longer than 4 bytes.
+pub type Words = Text where it.size <= 480
+pub type Tune = List<Note> where it.size == max_tiles
+
+pub type Song {
+  pub words: Words,
+  pub tune: Tune,
+  pub timbre: Timbre = :both,
+  pub tempo: Tempo = 88,
+  pub is_gran_heard: Bool = true,
+  pub readonly beats: RoundLength,
+  children: List<Child>,
+}
+  claim @children.size == Kid.all.size
+  // Every routine fills the round exactly.
+  claim every child in @children { child.routine.speeds.size == @beats }
+
+pub Song is Json
+
+// Nobody but Gran is on the belt yet.
+pub fn Song.new(words: Words, tune: Tune, beats: RoundLength) -> Song {
+  Song { words, tune, beats, children: Kid.all.map(kid => Child(beats, kid.usual_limit)) }
+}
+
+pub fn Song.child(self, kid: Kid) -> Child { @children[Int(kid)] }
+
+pub fn Song.belt_steps(self) -> BeltSteps { Phrase.of(@words).tiles.size * steps_per_tile }
+
+pub fn Song.recording(self) -> Recording {
+  Recording { tiles: Phrase.of(@words).tiles, tune: @tune, timbre: @timbre, tempo: @tempo }
+}
+
+pub fn Song.resize(edit self, beats: RoundLength) {
+  for edit child in @children { child.resize(beats) }
+  @beats = beats
+}
+
+// Something that can be done to one child.
+pub type Change =
+  | speed(beat: Size, speed: Speed)
+  | limit(Limit)
+  | on_belt(Bool)
+  | wish(Request)
+  | follow_wish
+
+// A wish that the planner refuses leaves the routine as it was.
+pub fn Song.change(edit self, kid: Kid, change: Change) {
+  belt_steps = @belt_steps()
+  edit child = @children[Int(kid)]
+  match change {
+    :speed(beat, speed) => child.set_speed(beat, speed)
+    :limit(limit) => child.set_limit(limit)
+    :on_belt(is_on_belt) => child.set_on_belt(is_on_belt)
+    :wish(wish) => child.set_wish(wish)
+    :follow_wish => child.follow_wish(belt_steps) catch _ {}
+  }
+}
