@@ -1,0 +1,9 @@
+.controls { display: flex; flex-wrap: wrap; align-items: center; gap: 0.5rem 0.75rem; padding: 0.6rem 0.9rem; }
+.play { min-width: 6.25rem; }
+
+.clock {
+  margin: 0 auto 0 0;
+  color: var(--sign);
+  font: 600 0.85rem var(--font-board);
+  white-space: nowrap;
+}

@@ -1,0 +1,23 @@
+// The whole picture: the terminal, and the walkway as it is now.
+import ../rules/belt
+import ../state/studio
+import ../state/transport
+import ./terminal { Terminal }
+import ./walkway { Walkway }
+
+pub view Stage() {
+  <div class="stage">
+    <Terminal/>
+    <svg
+      class="action"
+      viewBox="0 0 1200 570"
+      role="img"
+      aria-label="A looping walkway with the phrase printed on it"
+    >
+      <Walkway
+        tiles={studio.printed.tiles}
+        laps={belt.laps_round_hall(0.0, transport.now, studio.belt_steps)}
+      />
+    </svg>
+  </div>
+}
