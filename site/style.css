@@ -14,6 +14,13 @@
   background: var(--night);
 }
 
+/* Each person has one color, wherever they appear. */
+.gran { --color: #f1ead8; --skin: #d9a27c; --hair: #c3c7da; }
+.mia { --color: #ff8577; --skin: #f4c39f; --hair: #9a4526; }
+.theo { --color: #4fd6cb; --skin: #b97b52; --hair: #3a2418; }
+.juno { --color: #c3a0ff; --skin: #a5683f; --hair: #4a2a22; }
+.pip { --color: #a9e35c; --skin: #f7d2b0; --hair: #e9a93c; }
+
 body { background: var(--night); }
 
 .page { max-width: 92rem; margin: 0 auto; padding: 0.9rem 1.25rem 2rem; background: none; }

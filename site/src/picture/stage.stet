@@ -1,7 +1,8 @@
-// The whole picture: the terminal, and the walkway as it is now.
+// The whole picture: the terminal, the walkway and the people on it.
 import ../rules/belt
 import ../state/studio
 import ../state/transport
+import ./people { People }
 import ./terminal { Terminal }
 import ./walkway { Walkway }
 
@@ -18,6 +19,7 @@ pub view Stage() {
         tiles={studio.printed.tiles}
         laps={belt.laps_round_hall(0.0, transport.now, studio.belt_steps)}
       />
+      <People/>
     </svg>
   </div>
 }

@@ -24,7 +24,7 @@ pub view Terminal() {
     <rect y="176" width="1200" height="394" fill="url(#polish)"/>
     <rect y="170" width="1200" height="9" fill="#171a33"/>
     <Sign x={38} words="← Gates 1–24"/>
-    <Sign x={982} words="Please stand still"/>
+    <Sign x={982} words="No running, please"/>
   </svg>
 }
 
@@ -37,7 +37,7 @@ view Airfield() {
   </g>
   <path class="departing" d={plane} fill="#2b2850"/>
   <g fill="#3a3059">
-    <path d="M0 176v-22h90v-10h120v10h420v4h260v-8h130v-42l-12-14v-12h14v-10h4v10h26v12l-12 14v42h150v26z"/>
+    <path d="M0 176v-22h90v-10h120v10h420v4h260v-8h130v-42l-12-14v-12h14v-10h4v10h26v12l-12 14v42h160v26z"/>
     <path d={plane} transform="translate(230 138) scale(-1.1 1.1)"/>
   </g>
   <rect x="1014" y="85" width="32" height="7" fill="#ffd98a"/>

@@ -1,0 +1,17 @@
+// Where everyone is just now.
+import ../rules/routine { Routine, steady_walk }
+import ../rules/song { Kid }
+import ../rules/stance { Stance }
+import ./studio
+import ./transport
+
+fn stance_now(routine: Routine) -> Stance {
+  Stance.of(routine, transport.now, studio.printed.tiles.size)
+}
+
+pub live gran = stance_now(steady_walk)
+live children = Kid.all.map(kid => stance_now(studio.piece.child(kid).routine))
+
+pub fn stance_of(kid: Kid) -> Stance { @children[Int(kid)] }
+
+pub fn is_in_step(kid: Kid) -> Bool { stance_of(kid).is_in_step_with(@gran, studio.belt_steps) }
