@@ -2,6 +2,9 @@
 import widgets/tooltips { Tooltips }
 import ./panels/controls { Controls }
 import ./picture/stage { Stage }
+import ./state/speakers { Speakers, WebAudio }
+
+with Speakers = WebAudio {}
 
 view Page() {
   <div class="page dark">

@@ -1,6 +1,7 @@
-import test_tabs { css, open_tab, wait }
+import test_tabs { css, open_tab, role, wait }
+import ./helpers { NoSpeakers, UnopenedSpeakers }
 
-with test_tabs
+with test_tabs, Speakers = UnopenedSpeakers {}
 
 test "the phrase is printed on the belt" {
   tab = open_tab("/")
@@ -21,4 +22,20 @@ test "the walkway plays at its tempo, pauses, and goes back to the start" {
   tab.click("Back to the start")
   expect tab.texts(css(".clock")) == ["Round 1 · Beat 1 of 16"]
   expect tab.attribute(css(".belt"), "transform") == "rotate(0.00)"
+}
+
+test "a browser with no sound says so, and the walkway still moves" with Speakers = NoSpeakers {} {
+  tab = open_tab("/")
+  expect tab.count(role(:alert)) == 0
+  tab.click("Play")
+  wait(1s)
+  expect tab.has_text(role(:alert), "can't play the sound")
+  expect tab.texts(css(".clock")) == ["Round 1 · Beat 2 of 16"]
+}
+
+test "the waveform on the belt has an outer and an inner edge, with 36 points a tile" {
+  tab = open_tab("/")
+  wait(1s)
+  outline = tab.attribute(css(".waveform"), "d") else ""
+  expect outline.count("M") == 2 and outline.count(",") == 2 * 36 * 8
 }

@@ -1,5 +1,6 @@
 // The whole picture: the terminal, the walkway and the people on it.
 import ../rules/belt
+import ../state/recorder
 import ../state/studio
 import ../state/transport
 import ./people { People }
@@ -17,6 +18,7 @@ pub view Stage() {
     >
       <Walkway
         tiles={studio.printed.tiles}
+        peaks={recorder.peaks}
         laps={belt.laps_round_hall(0.0, transport.now, studio.belt_steps)}
       />
       <People/>

@@ -1,6 +1,8 @@
 import test_tabs { BrowserTab, css, open_tab, wait }
+import ../helpers { UnopenedSpeakers }
+import ../state/speakers { Speakers }
 
-with test_tabs
+with test_tabs, Speakers = UnopenedSpeakers {}
 
 // Plays the first scene, at 88 beats a minute, and pauses it.
 fn after(beats: F64) -> BrowserTab {

@@ -6,10 +6,12 @@ import ./floor { center_x, center_y, inner_radius, on_ring, outer_radius, squash
 
 const slats_per_lap = 144
 const print_radius = 538.0
+const wave_radius = 348.0
+const wave_height = 105.0
 const widest_letter = 56.0
 
 // `laps` is how far round the hall the start of the phrase has been carried.
-pub view Walkway(tiles: List<Tile>, laps: F64) {
+pub view Walkway(tiles: List<Tile>, peaks: List<F64>, laps: F64) {
   <ellipse
     class="kerb"
     cx={center_x}
@@ -22,11 +24,25 @@ pub view Walkway(tiles: List<Tile>, laps: F64) {
     <circle class="rubber" r={outer_radius}/>
     <g class="belt" transform="rotate({(-360.0 * laps).to_fixed(2)})">
       <path class="slats" d={spokes(slats_per_lap)}/>
+      <Waveform peaks={peaks}/>
       <Print tiles={tiles}/>
     </g>
     <circle class="rim" r={inner_radius}/>
     <circle class="island" r={inner_radius - 12.0}/>
   </g>
+}
+
+// The sound itself is under everyone's feet.
+view Waveform(peaks: List<F64>) {
+  <path class="waveform" d="{edge(peaks, wave_height)}{edge(peaks, -wave_height)}"/>
+}
+
+fn edge(peaks: [F64], height: F64) -> Text {
+  points = List.filled_by(peaks.size, i => {
+    on_ring((F64(i) + 0.5) / F64(peaks.size), wave_radius + height * min(peaks[i], 0.8)).pair()
+  })
+
+  if points.is_empty() { "" } else { "M{points.join("L")}Z" }
 }
 
 view Print(tiles: List<Tile>) {

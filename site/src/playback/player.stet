@@ -1,7 +1,8 @@
 // Mixes everyone on the belt into stereo. The same code feeds the speakers and a saved file.
 import math { pi, tau }
 import ../rules/belt
-import ../rules/routine { Routine }
+import ../rules/routine { Routine, steady_walk }
+import ../rules/song { Kid, Song }
 import ../rules/speed { steps_per_tile }
 import ../voice/recording { Tape }
 import ./hall { Hall }
@@ -12,6 +13,13 @@ const echo_level = 0.07
 
 // Someone on the belt.
 pub data Part { routine: Routine, is_heard: Bool }
+
+// Gran's part comes first. A child who's off the belt has one too, so that each keeps their place.
+pub fn parts_of(piece: Song) -> List<Part> {
+  children = Kid.all.map(kid => piece.child(kid))
+  [Part { routine: steady_walk, is_heard: piece.is_gran_heard }]
+    + children.map(child => Part { routine: child.routine, is_heard: child.is_on_belt })
+}
 
 type Singer { part: Part, head: Playhead = Playhead(), level: F64 = 0.0 }
 

@@ -1,3 +1,4 @@
+import ../rules/scenes { Scene }
 import ../rules/speed { Speed }
 import ../voice/listening { loudness, strength }
 
@@ -38,6 +39,12 @@ test "everyone who's heard is in the mix, at their own pitch" {
   expect strength(left, 400.0) > 0.1 and strength(left, 600.0) > 0.1
   expect strength(left, 800.0) < 0.01
   expect player.beats() == 0.5
+}
+
+test "a song's parts are Gran's and then each child's, unheard if they're off the belt" {
+  parts = parts_of(Scene.announcement.song())
+  expect parts.map(it => Int(it.routine.speed_on(0))) == [60, 90, 30, 0, 60]
+  expect parts.map(it => it.is_heard) == [true, true, true, true, false]
 }
 
 test "a pause keeps its place, and dies away" {

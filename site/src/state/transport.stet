@@ -6,13 +6,25 @@ pub var is_playing = false
 // Beats since everyone stepped on. It goes on counting through later rounds.
 pub var now = 0.0
 
+// This counts the times that `now` has been moved by hand, so that the sound can be moved too.
+pub var seeks = 0
+
 pub live beat = Size(@now.floor().to_int_clamped(0, 1 << 30))
 pub live round = @beat / studio.piece.beats
 pub live beat_in_round = @beat % studio.piece.beats
 
 pub fn toggle() { @is_playing = not @is_playing }
 
-pub fn seek(beats: F64) { @now = beats }
+pub fn seek(beats: F64) {
+  @now = beats
+  @seeks += 1
+}
+
+// Moves toward what's being heard: gently if that's close, so that nobody is seen to stumble.
+pub fn follow(heard: F64) {
+  lag = max(heard, 0.0) - @now
+  @now += if lag.abs() < 0.5 { lag * 0.25 } else { lag }
+}
 
 task keep_time {
   run while @is_playing
@@ -20,7 +32,9 @@ task keep_time {
   var last_frame = await Window.next_frame()
   loop {
     frame = await Window.next_frame()
-    @now += (frame - last_frame) / 60_000.0 * F64(studio.piece.tempo)
+
+    // A hidden tab gets no frames, and catches up by `follow`.
+    @now += min(frame - last_frame, 250.0) / 60_000.0 * F64(studio.piece.tempo)
     last_frame = frame
   }
 }

@@ -1,0 +1,84 @@
+// Runs a Player on the browser's audio thread, and keeps it doing what the page shows.
+import browser
+import sound
+import worker { Kept }
+import ../playback/player { Part, Player }
+import ./recorder
+import ./speakers { Speakers }
+import ./studio
+import ./transport
+
+// What the player has to be told whenever it changes.
+data Orders { takes: Int, parts: List<Part>, is_playing: Bool, seeks: Int }
+
+// A browser allows sound only after a click or a key press, so this is made at the first Play.
+var context: AudioContext? = none
+pub var is_unavailable = false
+
+live orders = Orders {
+  takes: recorder.takes,
+  parts: player.parts_of(studio.piece),
+  is_playing: transport.is_playing,
+  seeks: transport.seeks,
+}
+
+pub fn play_or_pause() {
+  transport.toggle()
+  if transport.is_playing { wake() }
+}
+
+action wake() {
+  restart if running
+
+  if @context is none {
+    match await Speakers.open() {
+      :ready(audio) => @context = audio
+      :canceled => return
+      else => @is_unavailable = true
+    }
+  }
+
+  // A phone suspends the sound for a call, and leaves it to the page to start it again.
+  audio = @context else return
+  await audio.resume() catch _ { @is_unavailable = true }
+}
+
+task perform {
+  await until @context is not none
+  audio = @context else return
+  var (node, kept) = await sound.keep(audio, () => Player(), Player.fill, channels: 2) else {
+    @is_unavailable = true
+    return
+  }
+
+  node.connect(audio.destination)
+  var sent = Orders { takes: 0, parts: [], is_playing: false, seeks: -1 }
+  loop {
+    wanted = @orders
+    if wanted != sent { await send(edit kept, wanted, sent) }
+    sent = wanted
+    if sent.is_playing { await keep_picture_in_time(edit kept, audio, sent) }
+    _ = await race(() => await sleep(250ms), () => await until @orders != sent)
+  }
+}
+
+fn send(edit kept: Kept<Player>, wanted: Orders, sent: Orders) {
+  tape = if wanted.takes == sent.takes { none } else { recorder.tape }
+  is_cued = wanted.seeks != sent.seeks or wanted.is_playing != sent.is_playing or sent.takes == 0
+  now = transport.now
+  await kept.run((edit it) => {
+    if tape is some(new_tape) { it.load(new_tape) }
+    if is_cued { it.seek(now) }
+    it.cast(wanted.parts)
+    it.set_playing(wanted.is_playing and wanted.takes > 0)
+  })
+}
+
+// The sound has its own clock, which also runs on while the tab is hidden.
+fn keep_picture_in_time(edit kept: Kept<Player>, audio: AudioContext, sent: Orders) {
+  played = await kept.run(it => it.beats())
+  if @orders != sent or sent.takes == 0 { return }
+  transport.follow(
+    played - (audio.base_latency + audio.output_latency) * F64(studio.piece.tempo) / 60.0
+  )
+}
