@@ -33,6 +33,7 @@ body { background: var(--night); }
 main { display: grid; grid-template-columns: minmax(0, 1fr) 25rem; gap: 0.8rem; }
 
 .panel { border: 1px solid var(--line); border-radius: 12px; background: var(--panel); }
+.toolbar { --gap: 0.25rem; }
 .show { overflow: hidden; }
 
 @media (max-width: 62rem) {

@@ -1,6 +1,8 @@
 // The page's frame. README.md says where everything else is.
 import widgets/tooltips { Tooltips }
 import ./panels/controls { Controls }
+import ./panels/phrase_panel { PhrasePanel }
+import ./panels/toolbar { Toolbar }
 import ./picture/stage { Stage }
 import ./state/speakers { Speakers, WebAudio }
 
@@ -15,12 +17,14 @@ view Page() {
           "The belt is a tape, and everyone on it is a playhead. Run to sing higher, ride to fall silent, turn back to sing in reverse."
         </p>
       </hgroup>
+      <Toolbar/>
     </header>
     <main>
       <section class="panel show" aria-label="The walkway">
         <Stage/>
         <Controls/>
       </section>
+      <PhrasePanel/>
     </main>
     <Tooltips/>
   </div>

@@ -1,11 +1,11 @@
 import test_tabs { css, open_tab, role, wait }
-import ./helpers { NoSpeakers, UnopenedSpeakers }
+import ./helpers { NoSpeakers, UnopenedSpeakers, belt_print }
 
 with test_tabs, Speakers = UnopenedSpeakers {}
 
 test "the phrase is printed on the belt" {
   tab = open_tab("/")
-  expect tab.texts(css(".label")).join("").replace(" ", "") == "THEMO-VINGWALK-WAYISEN-DING"
+  expect belt_print(tab) == "THEMO-VINGWALK-WAYISEN-DING"
 }
 
 test "the walkway plays at its tempo, pauses, and goes back to the start" {

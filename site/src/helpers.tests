@@ -1,4 +1,5 @@
 // What the page tests share. slow/listen.py is the test that uses real speakers.
+import test_tabs { BrowserTab, css }
 import ./state/speakers { Speakers }
 
 // These never get as far as playing, so the page keeps time by itself.
@@ -12,4 +13,20 @@ pub data NoSpeakers {}
 
 pub NoSpeakers is Speakers {
   fn open(self) -> Speakers.open { :missing }
+}
+
+pub fn belt_print(tab: BrowserTab) -> Text { tab.texts(css(".label")).join("").replace(" ", "") }
+
+// The middle of a cell of a grid. Its size and the cell are both given as columns and then rows.
+pub fn middle_of(tab: BrowserTab, grid: Str, size: (Int, Int), cell: (Int, Int)) -> (F64, F64) {
+  box = tab.bounding_box(grid)
+  ((F64(cell.0) + 0.5) * box.width / F64(size.0), (F64(cell.1) + 0.5) * box.height / F64(size.1))
+}
+
+pub fn draw(tab: BrowserTab, grid: Str, size: (Int, Int), from: (Int, Int), to: (Int, Int)) {
+  (start, end) = (middle_of(tab, grid, size, from), middle_of(tab, grid, size, to))
+  tab.point_at(grid, start.0, start.1)
+  tab.pointer_down()
+  tab.point_at(grid, end.0, end.1)
+  tab.pointer_up()
 }

@@ -1,0 +1,34 @@
+.phrase { display: grid; grid-template-columns: minmax(0, 1fr); grid-template-rows: auto auto 1fr; gap: 0.5rem; padding: 0.8rem 0.9rem 0.9rem; }
+.fields { display: grid; grid-template-columns: minmax(0, 1fr) auto; gap: 0.75rem; }
+.words { color: var(--sign); font: 600 1rem var(--font-board); }
+.advice { margin: 0; font-size: 0.8rem; }
+.advice:not(.warning) { color: var(--muted-foreground); }
+
+.tune { min-height: 10.5rem; }
+
+.column {
+  container-type: inline-size;
+  display: grid;
+  grid-template: repeat(7, minmax(0, 1fr)) / minmax(0, 1fr);
+  border-right: 1px solid var(--panel);
+  background: linear-gradient(transparent calc(50% - 0.5px), var(--line) 0 calc(50% + 0.5px), transparent 0) 0 0 / 100% calc(100% / 7);
+  outline-offset: -2px;
+}
+
+.rest { background-image: none; cursor: default; }
+.current { background-color: #ffffff10; }
+
+.note {
+  display: grid;
+  place-content: center;
+  margin: 1px 2px;
+  overflow: hidden;
+  border-radius: 6px;
+  background: var(--sign);
+  color: var(--night);
+  font: 700 clamp(0.45rem, 27cqi, 0.85rem) var(--font-board);
+}
+
+@media (max-width: 34rem) {
+  .fields { grid-template-columns: minmax(0, 1fr); }
+}

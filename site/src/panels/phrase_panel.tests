@@ -1,0 +1,49 @@
+import test_tabs { css, open_tab }
+import ../helpers { UnopenedSpeakers, belt_print, draw }
+import ../state/speakers { Speakers }
+
+with test_tabs, Speakers = UnopenedSpeakers {}
+
+const field = "Phrase on the belt"
+
+test "a new phrase is printed on the belt, and undone in one step" {
+  tab = open_tab("/")
+  tab.type(field, "Hello, gate 9")
+  expect belt_print(tab) == "HE-LLOGATENINE"
+  expect tab.texts(css(".note")) == ["he", "llo", "gate", "nine"]
+  expect tab.has_text(css(".advice"), "4 syllables on a belt of 8 beats")
+  tab.click("Undo")
+  expect tab.value(field) == "The moving walkway is ending" and tab.is_disabled("Undo")
+  tab.click("Redo")
+  expect tab.value(field) == "Hello, gate 9" and tab.is_disabled("Redo")
+}
+
+test "a phrase that's blank, too long or unsingable gets a word of advice" {
+  tab = open_tab("/")
+  tab.type(field, "")
+  expect tab.has_text(css(".advice"), "The belt is blank") and belt_print(tab) == ""
+  tab.type(field, "la ".repeat(17))
+  expect tab.has_text(css(".advice"), "the end is left off") and tab.count(css(".note")) == 16
+  tab.type(field, "go 東京")
+  expect tab.has_text(css(".advice"), "only A to Z") and belt_print(tab) == "GO"
+}
+
+test "the arrow keys move a note, and stop at the ends of the scale" {
+  tab = open_tab("/")
+  tab.press_in("Note 1, the", "down")
+  expect tab.attribute("Note 1, the", "aria-valuetext") == "low D" and tab.is_disabled("Undo")
+  tab.press("up")
+  tab.press("up")
+  expect tab.attribute("Note 1, the", "aria-valuetext") == "G"
+}
+
+test "a stroke across the grid sets every note that it crosses" {
+  tab = open_tab("/")
+  draw(tab, css(".tune"), (8, 7), (0, 0), (3, 3))
+  notes = ["1, the", "2, mo", "3, ving", "4, walk", "5, way"].map(
+    note => tab.attribute("Note {note}", "aria-valuetext") else ""
+  )
+  expect notes == ["high E", "high D", "B", "A", "B"]
+  tab.click("Undo")
+  expect tab.is_disabled("Undo")
+}

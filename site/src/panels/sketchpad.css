@@ -1,0 +1,10 @@
+.sketchpad {
+  position: relative;
+  display: grid;
+  grid-auto-columns: minmax(0, 1fr);
+  grid-auto-flow: column;
+  background: var(--well);
+  cursor: crosshair;
+  touch-action: pan-y;
+  user-select: none;
+}
