@@ -30,13 +30,33 @@ body { background: var(--night); }
 .masthead h1 { font-size: 1.45rem; letter-spacing: -0.01em; }
 .masthead p { margin: 0; font-size: 0.875rem; }
 
-main { display: grid; grid-template-columns: minmax(0, 1fr) 25rem; gap: 0.8rem; }
+main {
+  display: grid;
+  grid-template: "show children" auto "phrase children" 1fr / minmax(0, 1.12fr) minmax(0, 1fr);
+  gap: 0.8rem;
+}
+
+.phrase { grid-area: phrase; }
+.children { grid-area: children; }
 
 .panel { border: 1px solid var(--line); border-radius: 12px; background: var(--panel); }
 .toolbar { --gap: 0.25rem; }
-.show { overflow: hidden; }
+.show { grid-area: show; overflow: hidden; }
+
+label.inline { display: flex; align-items: center; gap: 0.4rem; font-size: 0.8rem; white-space: nowrap; }
+label.inline select { width: auto; height: 1.9rem; min-height: 0; padding-block: 0; font-size: 0.8rem; }
+
+/* The charts that run through a round share their columns, so that their beats line up. */
+.timeline { display: grid; grid-template-columns: 7.9rem minmax(0, 1fr); column-gap: 0.4rem; }
+.axis-title { color: var(--muted-foreground); font-size: 0.7rem; font-weight: 600; text-align: right; }
+.cursor { position: absolute; inset-block: 0; width: 2px; margin-left: -1px; background: var(--sign); pointer-events: none; }
 
 @media (max-width: 62rem) {
   .page { padding-inline: 0.6rem; }
-  main { grid-template-columns: minmax(0, 1fr); }
+  main { grid-template: "show" "phrase" "children" / minmax(0, 1fr); }
+}
+
+@media (max-width: 34rem) {
+  .timeline { grid-template-columns: 2.4rem minmax(0, 1fr); }
+  .axis-title { overflow: hidden; height: 0; }
 }

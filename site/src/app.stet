@@ -1,5 +1,6 @@
 // The page's frame. README.md says where everything else is.
 import widgets/tooltips { Tooltips }
+import ./panels/children_panel { ChildrenPanel }
 import ./panels/controls { Controls }
 import ./panels/phrase_panel { PhrasePanel }
 import ./panels/toolbar { Toolbar }
@@ -25,6 +26,7 @@ view Page() {
         <Controls/>
       </section>
       <PhrasePanel/>
+      <ChildrenPanel/>
     </main>
     <Tooltips/>
   </div>

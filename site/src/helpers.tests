@@ -30,3 +30,16 @@ pub fn draw(tab: BrowserTab, grid: Str, size: (Int, Int), from: (Int, Int), to: 
   tab.point_at(grid, end.0, end.1)
   tab.pointer_up()
 }
+
+pub fn choose(tab: BrowserTab, name: Str) { tab.click(css("[role=tab] .{name.lower_ascii()}")) }
+
+// The routine on the grid, as runs of a speed, such as "90×8 0×4".
+pub fn speeds(tab: BrowserTab) -> Text {
+  var runs = List<(Text, Int)>()
+  for beat in 1..=tab.count(css(".beat")) {
+    speed = tab.attribute("Beat {beat}", "aria-valuenow") else "none"
+    if runs.last()?.0 == speed { runs[runs.size - 1].1 += 1 } else { runs.push((speed, 1)) }
+  }
+
+  runs.map(((speed, beats)) => "{speed}×{beats}").join(" ")
+}

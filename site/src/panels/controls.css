@@ -7,3 +7,6 @@
   font: 600 0.85rem var(--font-board);
   white-space: nowrap;
 }
+
+input[type=range] { width: 5.5rem; }
+.alert { flex-basis: 100%; }

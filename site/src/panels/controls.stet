@@ -3,6 +3,12 @@ import icons { Icon }
 import ../state/performer
 import ../state/studio
 import ../state/transport
+import ../voice/recording { Tempo }
+
+fn set_tempo(beats_a_minute: Int) {
+  tempo = Tempo.of(beats_a_minute) else return
+  studio.change(it => it.tempo = tempo, during: :sliding)
+}
 
 pub view Controls() {
   <div class="controls">
@@ -24,6 +30,27 @@ pub view Controls() {
     <p class="clock">
       "Round {transport.round + 1} · Beat {transport.beat_in_round + 1} of {studio.piece.beats}"
     </p>
+    <label class="inline">
+      <input
+        type="checkbox"
+        role="switch"
+        checked={studio.piece.is_gran_heard}
+        on.change={studio.change(it => it.is_gran_heard = checked)}
+      />
+      "Gran sings"
+    </label>
+    <label class="inline">
+      "Tempo"
+      <input
+        type="range"
+        min="50"
+        max="140"
+        value={Int(studio.piece.tempo)}
+        data-tip="{studio.piece.tempo} beats a minute"
+        on.input={set_tempo(value)}
+        on.change={studio.end_gesture(:sliding)}
+      />
+    </label>
     if performer.is_unavailable {
       <p class="alert warning" role="alert">
         "This browser can't play the sound here. It needs Web Audio, and a page that's served over https."

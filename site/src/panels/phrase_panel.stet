@@ -51,7 +51,7 @@ pub view PhrasePanel() {
           autocomplete="off"
           value={studio.piece.words}
           on.input={write(value)}
-          on.blur={studio.end_gesture()}
+          on.blur={studio.end_gesture(:typing)}
         />
       </label>
       <label>
@@ -104,7 +104,6 @@ view NoteColumn(column: Int, letters: Text) {
       event.prevent_default()
       set_note(Cell { column, row: row + moved })
     }
-    on.blur={studio.end_gesture()}
   >
     <span class="note" style.grid-row="{row + 1}">{letters}</span>
   </div>

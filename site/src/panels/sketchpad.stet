@@ -36,7 +36,7 @@ pub view Sketchpad(columns: Int, rows: Int, on.draw: Cell, children: view(), ...
   // A finger may be about to scroll the page, so it draws only once it goes sideways or lifts.
   fn press(event: PointerEvent) {
     if event.button != 0 { return }
-    studio.end_gesture()
+    studio.end_gesture(:sketching)
     @stroke = Stroke { pointer: event.id, last: cell_at(event), has_drawn: not event.touch }
     if not event.touch { on.draw(cell_at(event)) }
   }
@@ -59,7 +59,7 @@ pub view Sketchpad(columns: Int, rows: Int, on.draw: Cell, children: view(), ...
 
   fn finish() {
     @stroke = none
-    studio.end_gesture()
+    studio.end_gesture(:sketching)
   }
 
   <div
@@ -69,6 +69,7 @@ pub view Sketchpad(columns: Int, rows: Int, on.draw: Cell, children: view(), ...
     on.pointermove={drag(event)}
     on.pointerup={lift(event)}
     on.pointercancel={finish()}
+    on.keyup={if @stroke is none { finish() }}
     ...
   >
     children()

@@ -2,7 +2,7 @@
 import extra/undo
 import ../rules/continuity
 import ../rules/scenes { Scene }
-import ../rules/song { Song }
+import ../rules/song { Change, Kid, Song }
 import ../rules/speed { steps_per_tile }
 import ../voice/phrase { Phrase }
 import ./transport
@@ -13,6 +13,10 @@ pub type Gesture = typing | sketching | sliding
 pub var piece = Scene.announcement.song()
 pub var history = undo.History<Song>.new(200)
 var gesture: Gesture? = none
+
+// The child whose routine is on show.
+pub var kid = Kid.mia
+pub live chosen = @piece.child(@kid)
 
 live words = @piece.words
 pub live printed = Phrase.of(@words)
@@ -27,17 +31,30 @@ pub fn change(make_change: fn(edit Song), during: Gesture? = none) {
   show(changed)
 }
 
-pub fn end_gesture() { @gesture = none }
+pub fn change_child(what: Change, during: Gesture? = none) {
+  who = @kid
+  change(it => it.change(who, what), during: during)
+}
+
+pub fn choose(next: Kid) {
+  @gesture = none
+  @kid = next
+}
+
+// A field loses the focus just after a stroke begins elsewhere, so each gesture ends only itself.
+pub fn end_gesture(ended: Gesture) {
+  if @gesture == ended { @gesture = none }
+}
 
 pub fn undo_change() {
   var earlier = @piece
-  end_gesture()
+  @gesture = none
   if @history.undo(edit earlier) { show(earlier) }
 }
 
 pub fn redo_change() {
   var later = @piece
-  end_gesture()
+  @gesture = none
   if @history.redo(edit later) { show(later) }
 }
 

@@ -13,6 +13,9 @@ pub live beat = Size(@now.floor().to_int_clamped(0, 1 << 30))
 pub live round = @beat / studio.piece.beats
 pub live beat_in_round = @beat % studio.piece.beats
 
+// How much of this round has gone by, from 0 to 1.
+pub live through_round = @now / F64(studio.piece.beats) - F64(@round)
+
 pub fn toggle() { @is_playing = not @is_playing }
 
 pub fn seek(beats: F64) {

@@ -1,0 +1,40 @@
+.ruler { display: grid; grid-auto-columns: minmax(0, 1fr); grid-auto-flow: column; }
+
+.ruler button {
+  min-width: 0;
+  height: 1.4rem;
+  min-height: 0;
+  padding: 0;
+  border-radius: 4px 4px 0 0;
+  font: 600 0.7rem var(--font-board);
+  text-align: center;
+}
+
+.ruler .offbeat { color: var(--muted-foreground); font-weight: 400; }
+.ruler .current { background: var(--sign); color: var(--night); }
+
+.scale { display: grid; grid-auto-rows: 1rem; color: var(--muted-foreground); font-size: 0.7rem; line-height: 1rem; }
+.scale div { display: flex; justify-content: end; white-space: nowrap; }
+.scale b { min-width: 2.3rem; font-weight: 600; text-align: right; }
+.landmark { color: var(--foreground); }
+
+.rows { position: absolute; inset: 0; display: grid; }
+.rows div { border-bottom: 1px solid #ffffff09; }
+.rows .walk, .rows .ride { background: #ffffff12; }
+.rows .too-fast { background: repeating-linear-gradient(135deg, #ffffff17 0 2px, transparent 0 7px); }
+
+.beat { position: relative; border-left: 1px solid #ffffff09; outline-offset: -2px; }
+.beat:hover { background: #ffffff0c; }
+.bar-line { border-left-color: var(--line); }
+.bar, .tip { position: absolute; inset-inline: 2px; background: var(--color); }
+.bar { opacity: 0.26; }
+.tip { height: 8px; margin-top: -4px; border-radius: 4px; }
+
+@media (pointer: coarse) {
+  .scale { grid-auto-rows: 1.4rem; line-height: 1.4rem; }
+}
+
+@media (max-width: 34rem) {
+  .ruler .offbeat { font-size: 0; }
+  .scale span { display: none; }
+}

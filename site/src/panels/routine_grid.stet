@@ -1,0 +1,122 @@
+// The chosen child's routine, as a bar for each beat, which can be drawn over.
+import ../rules/speed { Gait, Speed, ratio_text, riding, sound_text, verb }
+import ../state/studio
+import ../state/transport
+import ./sketchpad { Cell, Sketchpad, rows_moved_by }
+
+live beats = studio.piece.beats
+
+// Each named speed has a row, and any other comes between two. The top row is 0.
+fn row_of(pace: Speed) -> F64 {
+  below = Gait.all.find_where(gait => gait.speed <= pace) else panic("the last gait is the slowest")
+  if below == 0 { return 0.0 }
+  (slower, faster) = (F64(Gait.all[below].speed), F64(Gait.all[below - 1].speed))
+  F64(below) - (F64(pace) - slower) / (faster - slower)
+}
+
+// How far down the grid a speed is, as a percentage.
+fn depth_of(pace: Speed) -> F64 { (row_of(pace) + 0.5) * 100.0 / F64(Gait.all.size) }
+
+fn set_gait(cell: Cell) {
+  gait = Gait.all.get(cell.row) else return
+  studio.change_child(:speed(Size(cell.column), gait.speed), during: :sketching)
+}
+
+fn step_to_next_gait(beat: Int, pace: Speed, rows_down: Int) {
+  row = if rows_down > 0 { row_of(pace).floor() } else { row_of(pace).ceil() }
+  set_gait(Cell { column: beat, row: row.to_int_clamped() + rows_down })
+}
+
+pub view RoutineGrid() {
+  <div class="timeline">
+    <span class="axis-title">"Speed over the belt"</span>
+    <Ruler/>
+    <Scale/>
+    <Sketchpad
+      class="grid"
+      aria-label="{studio.kid.title}'s routine"
+      columns={@beats}
+      rows={Gait.all.size}
+      on.draw={set_gait(value)}
+    >
+      <div class="rows">
+        for gait in Gait.all {
+          <div class={gait.name} class.too-fast={gait.speed.abs() > studio.chosen.limit}></div>
+        }
+      </div>
+      for beat, pace in studio.chosen.routine.speeds key beat { <Bar beat={beat} pace={pace}/> }
+      <div class="cursor" style.left="{(transport.through_round * 100.0).round_to(2)}%"></div>
+    </Sketchpad>
+  </div>
+}
+
+view Ruler() {
+  <div class="ruler">
+    for beat in 0..@beats {
+      <button
+        class="plain"
+        class.current={beat == transport.beat_in_round}
+        class.offbeat={beat % 4 != 0}
+        aria-label="Go to beat {beat + 1}"
+        on.click={transport.seek(F64(transport.round * @beats + beat))}
+      >
+        "{beat + 1}"
+      </button>
+    }
+  </div>
+}
+
+view Scale() {
+  <div class="scale" aria-hidden="true">
+    for gait in Gait.all {
+      <div class.landmark={gait is :octave_up | :walk | :ride | :back}>
+        <span>{caption(gait)}</span>
+        <b>{ratio_text(gait.speed)}</b>
+      </div>
+    }
+  </div>
+}
+
+fn caption(gait: Gait) -> Text {
+  match gait {
+    :walk => "walk: as written"
+    :ride => "ride: silent"
+    :back => "reversed"
+    :back_slow => "reversed, low"
+    :back_fast => "reversed, high"
+    :back_sprint => "reversed, higher"
+    else => gait.interval.trim_prefix("a ").trim_prefix("an ")
+  }
+}
+
+view Bar(beat: Int, pace: Speed) {
+  (tip, floor) = (depth_of(pace), depth_of(riding))
+
+  <div
+    class="beat"
+    class.bar-line={beat % 4 == 0}
+    role="slider"
+    tabindex="0"
+    aria-label="Beat {beat + 1}"
+    aria-orientation="vertical"
+    aria-valuemin={-studio.chosen.limit}
+    aria-valuemax={studio.chosen.limit}
+    aria-valuenow={pace}
+    aria-valuetext="{verb(pace)} at {ratio_text(pace)}, {sound_text(pace)}"
+    on.keydown={
+      moved = rows_moved_by(event.key) else return
+      event.prevent_default()
+      step_to_next_gait(beat, pace, moved)
+    }
+  >
+    <div
+      class="bar"
+      style.top="{min(tip, floor).round_to(2)}%"
+      style.height="{(tip - floor).abs().round_to(2)}%"
+    ></div>
+    <div class="tip" style.top="{tip.round_to(2)}%"></div>
+  </div>
+}
+
+expect [120, 60, 0, -120].map(pace => row_of(Speed(pace))) == [0.0, 6.0, 10.0, 14.0]
+expect row_of(15) == 9.5

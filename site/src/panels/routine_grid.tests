@@ -1,0 +1,86 @@
+import test_tabs { css, open_blank_tab, open_tab, wait }
+import ../helpers { UnopenedSpeakers, choose, draw, middle_of, speeds }
+import ../state/speakers { Speakers }
+
+with test_tabs, Speakers = UnopenedSpeakers {}
+
+const size = (16, 15)
+
+test "each child's tab shows their own routine" {
+  tab = open_tab("/")
+  expect speeds(tab) == "90×8 0×4 60×4"
+  choose(tab, "Juno")
+  expect speeds(tab) == "0×4 120×7 -120×1 60×4"
+  expect tab.attribute("Beat 12", "aria-valuetext") == "run backward at −2×, reversed, an octave up"
+}
+
+test "the tabs say what each child sounds like now" {
+  tab = open_tab("/")
+  expect tab.texts(css(".doing")) == ["a fifth up", "an octave down", "silent", "off the belt"]
+  tab.click("Go to beat 13")
+  expect tab.texts(css(".doing"))[..3].all(doing => doing == "in step with Gran")
+}
+
+test "drawing a routine puts a child on the belt, and stops at their speed limit" {
+  tab = open_tab("/")
+  choose(tab, "Pip")
+  draw(tab, css(".grid"), size, (2, 0), (5, 0))
+  draw(tab, css(".grid"), size, (15, 14), (14, 14))
+  expect speeds(tab) == "60×2 90×4 60×8 -90×2"
+  expect tab.is_checked("On the belt") and tab.count(css(".walker.pip")) == 1
+  tab.click("Undo")
+  expect speeds(tab) == "60×2 90×4 60×10"
+}
+
+test "a lower speed limit slows the routine, and shades the rows above it" {
+  tab = open_tab("/")
+  choose(tab, "Juno")
+  expect tab.count(css(".too-fast")) == 0
+  tab.type("Speed limit", "1⅓×")
+  expect speeds(tab) == "0×4 80×7 -80×1 60×4" and tab.count(css(".too-fast")) == 5
+
+  // The arrow keys bring a speed that has no row onto the next one, and can't pass the limit.
+  tab.press_in("Beat 12", "up")
+  tab.press_in("Beat 5", "up")
+  expect speeds(tab) == "0×4 80×7 -60×1 60×4"
+}
+
+test "changing a beat that has been played goes back to it, so nobody jumps" {
+  tab = open_tab("/")
+  tab.click("Go to beat 7")
+  tab.press_in("Beat 9", "down")
+  expect tab.texts(css(".clock")) == ["Round 1 · Beat 7 of 16"]
+  tab.press_in("Beat 3", "down")
+  expect tab.texts(css(".clock")) == ["Round 1 · Beat 3 of 16"]
+}
+
+test "a finger draws by a tap, but not by a touch that's taken for a scroll" {
+  tab = open_blank_tab()
+  tab.add_touch_screen()
+  tab.visit("/")
+  (x, y) = middle_of(tab, css(".grid"), size, (0, 12))
+  tab.finger_down(css(".grid"), x, y)
+  tab.cancel_touch()
+  expect speeds(tab) == "90×8 0×4 60×4"
+  tab.finger_down(css(".grid"), x, y)
+  tab.finger_up()
+  expect speeds(tab) == "-60×1 90×7 0×4 60×4"
+}
+
+test "every routine fills a round of any length" {
+  tab = open_tab("/")
+  tab.type("Round", "24 beats")
+  expect speeds(tab) == "90×8 0×4 60×12"
+  tab.type("Round", "8 beats")
+  choose(tab, "Juno")
+  expect speeds(tab) == "0×4 120×4"
+}
+
+test "a faster tempo gets through more beats" {
+  tab = open_tab("/")
+  tab.set_frame_rate(10)
+  tab.type("Tempo", "120")
+  tab.click("Play")
+  wait(5.3s)
+  expect tab.texts(css(".clock")) == ["Round 1 · Beat 11 of 16"]
+}
