@@ -5,6 +5,7 @@ import ../rules/song { Kid }
 import ../rules/speed { Gait, Limit, ratio_text, sound_text, walking }
 import ../state/studio
 import ../state/walkers
+import ./lead_chart { LeadChart }
 import ./routine_grid { RoutineGrid }
 
 const round_lengths = [8, 12, 16, 20, 24]
@@ -46,6 +47,7 @@ pub view ChildrenPanel() {
     <tabs.Panel id="children" class="tools">
       <Settings/>
       <RoutineGrid/>
+      <LeadChart/>
     </tabs.Panel>
   </section>
 }

@@ -19,7 +19,7 @@ task record {
   restart on @wanted
 
   // Typing or dragging changes the phrase many times a second.
-  if @tape is not none { await sleep(150ms) }
+  await sleep(150ms)
   script = @wanted
   made = await worker.run(() => script.tape()) else script.tape()
   @peaks = made.peaks(script.tiles.size * peaks_per_tile)

@@ -1,0 +1,27 @@
+.sides { display: grid; align-content: space-between; justify-items: end; color: var(--muted-foreground); font-size: 0.7rem; white-space: nowrap; }
+.sides b { color: var(--foreground); font-weight: 400; }
+
+.chart { position: relative; height: 7.5rem; background: var(--well); }
+.chart svg { display: block; width: 100%; height: 100%; }
+path, polyline { fill: none; stroke-linejoin: round; vector-effect: non-scaling-stroke; }
+.bar-line { stroke: var(--line); }
+.lead { stroke: var(--color); stroke-width: 1.5; }
+.other { opacity: 0.5; }
+.chosen { stroke-width: 3.5; }
+
+.meeting {
+  position: absolute;
+  top: 50%;
+  width: 15px;
+  height: 15px;
+  border: 3px solid var(--foreground);
+  border-radius: 50%;
+  background: var(--color);
+  translate: -50% -50%;
+}
+
+.ending { grid-column: 2; margin: 0.3rem 0 0; color: var(--muted-foreground); font-size: 0.8rem; }
+
+@media (max-width: 34rem) {
+  .long { display: none; }
+}

@@ -1,0 +1,39 @@
+import test_tabs { css, open_tab, wait }
+import ../helpers { UnopenedSpeakers, choose }
+import ../state/speakers { Speakers }
+
+with test_tabs, Speakers = UnopenedSpeakers {}
+
+test "the chart follows the chosen child away from Gran and back" {
+  tab = open_tab("/")
+  choose(tab, "Juno")
+  tab.type("Speed limit", "1½×")
+  tab.type("Round", "8 beats")
+
+  // She rides for four beats, and then gains half a beat on each. Down the page is behind.
+  expect tab.attribute(css(".chosen polyline"), "points")
+    == "0,0 1,60 2,120 3,180 4,240 5,210 6,180 7,150 8,120"
+  expect tab.texts(css(".ending"))
+    == ["Juno ends this round 2 beats behind Gran, and goes on from there."]
+  expect tab.count(css(".meeting")) == 0
+  expect tab.count(css(".other")) == 2 and tab.count(css(".other.pip")) == 0
+}
+
+test "a child who's out of step drifts further each round" {
+  tab = open_tab("/")
+  tab.set_frame_rate(5)
+  expect tab.texts(css(".ending")) == ["Mia is in step with Gran from beat 13."]
+  expect (tab.attribute(css(".meeting"), "style") else "").contains("75%")
+  tab.press_in("Beat 16", "up")
+  expect tab.has_text(css(".ending"), " 0.2 beats ahead of Gran")
+  tab.click("Go to beat 16")
+  tab.click("Play")
+  wait(2s)
+  expect tab.has_text(css(".ending"), " 0.4 beats ahead of Gran")
+}
+
+test "a child who only walks never leaves Gran" {
+  tab = open_tab("/")
+  choose(tab, "Pip")
+  expect tab.texts(css(".ending")) == ["Pip is in step with Gran all the way."]
+}
