@@ -43,6 +43,8 @@ main {
 .toolbar { --gap: 0.25rem; }
 .show { grid-area: show; overflow: hidden; }
 
+select, input:not([type]) { background-color: var(--well); }
+
 label.inline { display: flex; align-items: center; gap: 0.4rem; font-size: 0.8rem; white-space: nowrap; }
 label.inline select { width: auto; height: 1.9rem; min-height: 0; padding-block: 0; font-size: 0.8rem; }
 
@@ -50,6 +52,10 @@ label.inline select { width: auto; height: 1.9rem; min-height: 0; padding-block:
 .timeline { display: grid; grid-template-columns: 7.9rem minmax(0, 1fr); column-gap: 0.4rem; }
 .axis-title { color: var(--muted-foreground); font-size: 0.7rem; font-weight: 600; text-align: right; }
 .cursor { position: absolute; inset-block: 0; width: 2px; margin-left: -1px; background: var(--sign); pointer-events: none; }
+
+/* A proposal is faint on the charts until someone turns to the planner. */
+.offered { opacity: 0.25; transition: opacity 0.2s; }
+.children:has(.planner:is(:hover, :focus-within)) .offered { opacity: 1; }
 
 @media (max-width: 62rem) {
   .page { padding-inline: 0.6rem; }

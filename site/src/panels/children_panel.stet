@@ -6,6 +6,7 @@ import ../rules/speed { Gait, Limit, ratio_text, sound_text, walking }
 import ../state/studio
 import ../state/walkers
 import ./lead_chart { LeadChart }
+import ./planner_panel { PlannerPanel }
 import ./routine_grid { RoutineGrid }
 
 const round_lengths = [8, 12, 16, 20, 24]
@@ -48,6 +49,7 @@ pub view ChildrenPanel() {
       <Settings/>
       <RoutineGrid/>
       <LeadChart/>
+      <PlannerPanel/>
     </tabs.Panel>
   </section>
 }

@@ -3,6 +3,7 @@ import ../rules/leads
 import ../rules/routine { Routine }
 import ../rules/song { Kid }
 import ../rules/speed { steps_per_tile }
+import ../state/planning
 import ../state/studio
 import ../state/transport
 
@@ -53,6 +54,9 @@ pub view LeadChart() {
           </g>
         }
         <g class="lead chosen"><Lines moves={studio.chosen.routine} round={transport.round}/></g>
+        if planning.on_offer is some(offered) {
+          <g class="offered"><Lines moves={offered} round={0}/></g>
+        }
       </svg>
       if @ending is :in_step(beat) and beat > 0 {
         <div class="meeting" style.left="{(100.0 * F64(beat) / F64(@beats)).round_to(2)}%"></div>

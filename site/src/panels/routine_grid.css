@@ -29,6 +29,7 @@
 .bar, .tip { position: absolute; inset-inline: 2px; background: var(--color); }
 .bar { opacity: 0.26; }
 .tip { height: 8px; margin-top: -4px; border-radius: 4px; }
+.offered { border: 1.5px dashed var(--foreground); background: none; }
 
 @media (pointer: coarse) {
   .scale { grid-auto-rows: 1.4rem; line-height: 1.4rem; }

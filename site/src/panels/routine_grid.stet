@@ -1,5 +1,6 @@
 // The chosen child's routine, as a bar for each beat, which can be drawn over.
 import ../rules/speed { Gait, Speed, ratio_text, riding, sound_text, verb }
+import ../state/planning
 import ../state/studio
 import ../state/transport
 import ./sketchpad { Cell, Sketchpad, rows_moved_by }
@@ -115,6 +116,9 @@ view Bar(beat: Int, pace: Speed) {
       style.height="{(tip - floor).abs().round_to(2)}%"
     ></div>
     <div class="tip" style.top="{tip.round_to(2)}%"></div>
+    if planning.on_offer?.speeds.get(beat) is some(offered) {
+      <div class="tip offered" style.top="{depth_of(offered).round_to(2)}%"></div>
+    }
   </div>
 }
 

@@ -1,0 +1,161 @@
+// Where someone chooses a harmony and a meeting beat, and is offered a routine.
+import icons { Icon }
+import ../rules/planner { Beat, Proposal, Refusal, Request }
+import ../rules/routine { Move, moves_of }
+import ../rules/speed { Gait, Limit, Speed, ratio_text, riding, sound_text, verb }
+import ../state/planning
+import ../state/studio
+
+type Way = any_way | forward_only
+
+// One line of a plan. Its first beat is counted from 0.
+data Step { key first: Int, beats: Int, doing: Text, effect: Text }
+
+const harmonies = Gait.all.filter(gait => gait != :ride).map(gait => Int(gait.speed))
+
+live wish = studio.chosen.wish
+live way = if @wish.may_reverse { Way.any_way } else { Way.forward_only }
+
+fn ask_for(request: Request) { studio.change_child(:wish(request)) }
+
+// The start and the meeting push each other along, so that the start always comes first.
+fn set_start(start: Beat) {
+  ask_for(Request { ..@wish, start, meeting: max(@wish.meeting, start + 1) })
+}
+
+fn set_meeting(meeting: Beat) {
+  ask_for(Request { ..@wish, meeting, start: min(@wish.start, meeting - 1) })
+}
+
+fn steps_of(proposal: Proposal, request: Request) -> List<Step> {
+  speeds = proposal.routine.speeds
+  harmony_end = request.start + proposal.harmony_beats
+  moves =
+    moves_of(speeds[request.start..harmony_end]) + moves_of(speeds[harmony_end..request.meeting])
+  var steps = List<Step>(), first = Int(request.start)
+  if first > 0 {
+    steps.push(Step { first: 0, beats: first, doing: "as now", effect: "kept from the grid" })
+  }
+
+  for move in moves {
+    steps.push(Step {
+      first,
+      beats: move.beats,
+      doing: doing(move),
+      effect: sound_text(move.speed),
+    })
+
+    first += move.beats
+  }
+
+  steps.push(Step { first, beats: speeds.size - first, doing: "walk with Gran", effect: "in step" })
+  steps
+}
+
+fn doing(move: Move) -> Text {
+  if move.speed == riding { return "ride" }
+  "{verb(move.speed)} at {ratio_text(Speed(move.speed.abs()))}"
+}
+
+fn Step.span(self) -> Text {
+  if @beats == 1 { "Beat {@first + 1}" } else { "Beats {@first + 1}–{@first + @beats}" }
+}
+
+pub view PlannerPanel() {
+  <section class="planner" aria-label="Planner">
+    <h2>"Or choose a harmony, and let the page find " <b>"{studio.kid.title}'s"</b> " way back"</h2>
+    <Choices/>
+    <div class="answer" role="status">
+      match planning.answer {
+        :proposed(proposal) => <Offer proposal={proposal}/>
+        :refused(refusal) => <Apology refusal={refusal}/>
+      }
+    </div>
+  </section>
+}
+
+view Choices() {
+  <div class="choices">
+    <label>
+      "Harmony"
+      <select
+        value={Int(@wish.harmony)}
+        on.change={ask_for(Request { ..@wish, harmony: Speed(value) })}
+      >
+        for harmony in harmonies {
+          <option value={harmony}>{sound_text(Speed(harmony))}</option>
+        }
+      </select>
+    </label>
+    <label>
+      "From beat"
+      <select value={Int(@wish.start)} on.change={set_start(Beat(value))}>
+        for beat in 0..studio.piece.beats - 1 { <option value={beat}>"{beat + 1}"</option> }
+      </select>
+    </label>
+    <label>
+      "Meet on beat"
+      <select value={Int(@wish.meeting)} on.change={set_meeting(Beat(value))}>
+        for beat in 1..studio.piece.beats { <option value={beat}>"{beat + 1}"</option> }
+      </select>
+    </label>
+    <label>
+      "Way back"
+      <select value={@way} on.change={ask_for(Request { ..@wish, may_reverse: value == :any_way })}>
+        <option value="any_way">"may run backward"</option>
+        <option value="forward_only">"forward only"</option>
+      </select>
+    </label>
+  </div>
+}
+
+view Offer(proposal: Proposal) {
+  <ol class="steps">
+    for step in steps_of(proposal, @wish) {
+      <li class.harmony={step.first == @wish.start}>
+        <small>{step.span()}</small>
+        <b>{step.doing}</b>
+        <small>{step.effect}</small>
+      </li>
+    }
+  </ol>
+  <button
+    class="adopt"
+    disabled={planning.on_offer is none}
+    on.click={studio.change_child(:follow_wish)}
+  >
+    if planning.on_offer is none {
+      <Icon name={icons.check}/>
+      "{studio.kid.title} is doing this"
+    } else {
+      <Icon name={icons.footprints}/>
+      "Give {studio.kid.title} this routine"
+    }
+  </button>
+}
+
+view Apology(refusal: Refusal) {
+  (name, limit) = (studio.kid.title, ratio_text(studio.chosen.limit))
+
+  match refusal {
+    :too_fast => {
+      needed = Limit(@wish.harmony.abs())
+      <p class="refusal">
+        "That harmony takes {ratio_text(needed)} speed, and {name}'s limit is {limit}."
+      </p>
+      <button on.click={studio.change_child(:limit(needed))}>
+        "Raise the limit to {ratio_text(needed)}"
+      </button>
+    }
+    :too_soon => {
+      <p class="refusal">
+        "{name} can't sing that and reach Gran by beat {@wish.meeting + 1} without going over {limit}."
+      </p>
+      if studio.chosen.later_meeting(studio.belt_steps) is some(later) {
+        <button on.click={set_meeting(later)}>"Meet on beat {later + 1} instead"</button>
+      } else {
+        <p class="muted">"Try a harmony nearer the tune, an earlier start or a longer round."</p>
+      }
+    }
+  }
+}

@@ -1,0 +1,91 @@
+import test_tabs { BrowserTab, css, open_tab }
+import ../helpers { UnopenedSpeakers, choose, speeds }
+import ../state/speakers { Speakers }
+
+with test_tabs, Speakers = UnopenedSpeakers {}
+
+fn plan(tab: BrowserTab) -> List<Text> {
+  tab.texts(css(".steps li > *")).chunks(3).map(step => step.join(": "))
+}
+
+test "a proposal is spelled out, and changes nothing until it's taken up" {
+  tab = open_tab("/")
+  expect tab.is_disabled("Mia is doing this") and tab.count(css(".offered")) == 0
+  tab.type("Harmony", "a fourth up")
+  tab.type("Meet on beat", "9")
+
+  // Six beats at 1⅓ cover the eight that Gran walks.
+  expect plan(tab) == [
+    "Beats 1–6: skip at 1⅓×: a fourth up",
+    "Beats 7–8: ride: silent",
+    "Beats 9–16: walk with Gran: in step",
+  ]
+  expect speeds(tab) == "90×8 0×4 60×4"
+  expect tab.count(css(".grid .offered")) == 16
+  expect (tab.attribute(css(".chart .offered polyline"), "points") else "").contains(
+    " 6,-120 7,-60 8,0 "
+  )
+
+  tab.click("Give Mia this routine")
+  expect speeds(tab) == "80×6 0×2 60×8"
+  expect tab.texts(css(".ending")) == ["Mia is in step with Gran from beat 9."]
+  tab.click("Undo")
+  expect speeds(tab) == "90×8 0×4 60×4"
+}
+
+test "a later start keeps the beats before it, and the way back may be backward" {
+  tab = open_tab("/")
+  choose(tab, "Juno")
+  expect plan(tab) == [
+    "Beats 1–4: as now: kept from the grid",
+    "Beats 5–11: run at 2×: an octave up",
+    "Beat 12: run backward at 2×: reversed, an octave up",
+    "Beats 13–16: walk with Gran: in step",
+  ]
+  tab.type("Way back", "forward only")
+  tab.click("Give Juno this routine")
+  expect speeds(tab) == "0×4 120×6 0×2 60×4"
+}
+
+test "a harmony that's over the speed limit is refused until the limit is raised" {
+  tab = open_tab("/")
+  choose(tab, "Pip")
+  tab.type("Harmony", "an octave up")
+  expect tab.texts(css(".refusal")) == ["That harmony takes 2× speed, and Pip's limit is 1½×."]
+  expect tab.count(css(".adopt")) == 0
+  tab.click("Raise the limit to 2×")
+  tab.click("Give Pip this routine")
+  expect speeds(tab) == "120×11 -120×1 60×4" and tab.is_checked("On the belt")
+}
+
+test "a meeting that's too soon is refused, and the first that works is offered" {
+  tab = open_tab("/")
+  choose(tab, "Theo")
+  tab.type("Speed limit", "1¼×")
+  tab.type("Meet on beat", "2")
+  expect tab.texts(css(".refusal"))
+    == ["Theo can't sing that and reach Gran by beat 2 without going over 1¼×."]
+  tab.click("Meet on beat 4 instead")
+  tab.click("Give Theo this routine")
+  expect speeds(tab) == "30×1 75×2 60×13"
+}
+
+test "the start and the meeting stay in order, and inside the round" {
+  tab = open_tab("/")
+  tab.type("From beat", "15")
+  expect plan(tab).is_empty() and tab.has_text(css(".refusal"), "by beat 16")
+  tab.type("Meet on beat", "5")
+  expect (tab.value("From beat"), tab.value("Meet on beat")) == ("3", "4")
+  tab.type("Meet on beat", "14")
+  tab.type("Round", "8 beats")
+  expect tab.value("Meet on beat") == "7"
+}
+
+test "a plan that relied on a lap is offered afresh when the belt gets longer" {
+  tab = open_tab("/")
+  choose(tab, "Theo")
+  tab.type("Phrase on the belt", "la ".repeat(16))
+  expect tab.has_text(css(".ending"), "8 beats ahead of Gran")
+  tab.click("Give Theo this routine")
+  expect speeds(tab) == "30×8 120×4 60×4"
+}
