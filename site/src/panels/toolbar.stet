@@ -1,9 +1,31 @@
 // The buttons that act on the whole song.
 import icons { Icon }
+import widgets/menus
+import ../rules/scenes { Scene }
+import ../rules/surprise
 import ../state/studio
+import ../state/transport
+
+fn open_scene(scene: Scene) {
+  studio.change(it => it = scene.song())
+  transport.seek(0.0)
+}
+
+fn surprise_me() {
+  seed = u64(Random.below(1 << 32))
+  studio.change(it => surprise.surprise(edit it, seed))
+  transport.seek(0.0)
+}
 
 pub view Toolbar() {
   <div class="row toolbar">
+    <menus.Menu>
+      view label() { <Icon name={icons.clapperboard}/>"Scenes" }
+      for scene in Scene.all {
+        <menus.MenuItem on.click={open_scene(scene)}>{scene.title}</menus.MenuItem>
+      }
+    </menus.Menu>
+    <button on.click={surprise_me()}><Icon name={icons.dices}/>"Surprise me"</button>
     <button
       class="icon ghost"
       aria-label="Undo"
