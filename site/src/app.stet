@@ -1,4 +1,5 @@
 // The page's frame. README.md says where everything else is.
+import widgets/toasts { ToastList }
 import widgets/tooltips { Tooltips }
 import ./panels/children_panel { ChildrenPanel }
 import ./panels/controls { Controls }
@@ -29,5 +30,6 @@ view Page() {
       <ChildrenPanel/>
     </main>
     <Tooltips/>
+    <ToastList/>
   </div>
 }

@@ -3,6 +3,7 @@ import icons { Icon }
 import widgets/menus
 import ../rules/scenes { Scene }
 import ../rules/surprise
+import ../state/keeping
 import ../state/studio
 import ../state/transport
 
@@ -43,6 +44,9 @@ pub view Toolbar() {
       on.click={studio.redo_change()}
     >
       <Icon name={icons.redo_2}/>
+    </button>
+    <button class="ghost" on.click={keeping.copy_link()}>
+      <Icon name={icons.link}/>"Copy link"
     </button>
   </div>
 }

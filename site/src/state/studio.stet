@@ -1,16 +1,16 @@
 // The song that's being worked on, and its history.
 import extra/undo
 import ../rules/continuity
-import ../rules/scenes { Scene }
 import ../rules/song { Change, Kid, Song }
 import ../rules/speed { steps_per_tile }
 import ../voice/phrase { Phrase }
+import ./keeping
 import ./transport
 
 // Changes that come in a stream. A whole stream is one step for Undo.
 pub type Gesture = typing | sketching | sliding
 
-pub var piece = Scene.announcement.song()
+pub var piece = keeping.last_song()
 pub var history = undo.History<Song>.new(200)
 var gesture: Gesture? = none
 
@@ -58,8 +58,18 @@ pub fn redo_change() {
   if @history.redo(edit later) { show(later) }
 }
 
+// Shows someone else's song. It isn't saved over this person's own unless they change it.
+pub fn visit(take shared: Song) {
+  if shared == @piece { return }
+  @history.record(@piece)
+  @gesture = none
+  @piece = shared
+  transport.seek(0.0)
+}
+
 fn show(take changed: Song) {
   replay = continuity.beat_to_replay(@piece, changed, transport.beat)
   @piece = changed
+  keeping.keep(@piece)
   if replay is some(beat) { transport.seek(F64(beat)) }
 }

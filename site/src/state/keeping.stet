@@ -1,0 +1,51 @@
+// Keeps the song in this browser, and carries one in a link.
+import browser
+import codec
+import json
+import router
+import storage
+import widgets/toasts
+import ../rules/scenes { Scene }
+import ../rules/song { Song }
+import ./studio
+
+const link_prefix = "song="
+
+live saved = storage.slot("song", Scene.announcement.song())
+
+pub fn last_song() -> Song { @saved.value }
+
+// Once a shared song has been changed it's this person's own, so a reload mustn't open the link.
+pub fn keep(piece: Song) {
+  @saved.set(piece)
+  if not router.fragment().is_empty() { router.replace("#") }
+}
+
+fn song_in_link(code: Str) -> Song? {
+  bytes = try codec.from_base64_exact(code, codec.base64_url_safe)
+  json.try_decode<Song>(try bytes.utf8())
+}
+
+task open_link {
+  restart on router.fragment()
+
+  fragment = router.fragment()
+  code = fragment.strip_prefix(link_prefix) else return
+  if song_in_link(code) is some(shared) {
+    studio.visit(shared)
+  } else {
+    toasts.show("That link doesn't hold a whole song. It may have been cut short.", kind: :warning)
+  }
+}
+
+pub action copy_link() {
+  skip if running
+
+  code = codec.base64_url(json.encode(studio.piece))
+  if await Clipboard.write("{window.origin}{window.location.pathname}#{link_prefix}{code}") {
+    toasts.show("Copied a link to this song.", kind: :success)
+  } else {
+    router.replace("#{link_prefix}{code}")
+    toasts.show("This browser wouldn't copy the link, so it's in the address bar.", kind: :warning)
+  }
+}

@@ -1,0 +1,69 @@
+import test_tabs { BrowserTab, css, open_blank_tab, open_tab }
+import ../helpers { UnopenedSpeakers, belt_print, speeds }
+import ./speakers { Speakers }
+
+with test_tabs, Speakers = UnopenedSpeakers {}
+
+const field = "Phrase on the belt"
+
+fn shared_address() -> Text {
+  tab = open_tab("/", browser: "sender")
+  tab.type(field, "Olé")
+  tab.press_in("Beat 1", "up")
+  tab.click("Copy link")
+  "/#" + ((tab.copied() else "").cut('#').1 else "")
+}
+
+fn friend_with_a_song() -> BrowserTab {
+  tab = open_tab("/", browser: "friend")
+  tab.type(field, "Mine")
+  tab
+}
+
+test "the song is still there after a reload" {
+  tab = open_tab("/")
+  tab.type(field, "Hold on")
+  tab.press_in("Beat 2", "down")
+  tab.reload()
+  expect belt_print(tab) == "HOLDON" and speeds(tab) == "90×1 80×1 90×6 0×4 60×4"
+}
+
+test "a link carries the song, and merely opening it doesn't cost a friend their own" {
+  tab = friend_with_a_song()
+  tab.visit(shared_address())
+  expect tab.value(field) == "Olé" and speeds(tab) == "100×1 90×7 0×4 60×4"
+  expect open_tab("/", browser: "friend").value(field) == "Mine"
+  tab.reload()
+  expect tab.value(field) == "Olé"
+  tab.click("Undo")
+  expect tab.value(field) == "Mine"
+}
+
+test "changes to a shared song outlast a reload" {
+  tab = open_tab(shared_address(), browser: "friend")
+  tab.type(field, "Ours")
+  tab.reload()
+  expect tab.value(field) == "Ours" and speeds(tab) == "100×1 90×7 0×4 60×4"
+}
+
+test "a link that's cut short is explained" {
+  tab = friend_with_a_song()
+  tab.visit(shared_address().first_bytes(200))
+  expect tab.has_text(css(".toast"), "doesn't hold a whole song") and tab.value(field) == "Mine"
+}
+
+test "a saved song whose routines don't fill its round isn't opened" {
+  tab = open_blank_tab()
+  broken = json.encode(Scene.chord.song()).replace(`"beats":16`, `"beats":12`)
+  tab.store(:local, "song", broken)
+  tab.visit("/")
+  expect tab.value(field) == "The moving walkway is ending"
+}
+
+test "two tabs each keep the song that they're working on, and the last change is saved" {
+  (first, second) = (open_tab("/"), open_tab("/"))
+  first.type(field, "One")
+  second.type(field, "Two")
+  expect first.value(field) == "One"
+  expect open_tab("/").value(field) == "Two"
+}
