@@ -1,6 +1,9 @@
 // The buttons that act on the whole song.
+import browser
 import icons { Icon }
+import worker
 import widgets/menus
+import ../playback/wav
 import ../rules/scenes { Scene }
 import ../rules/surprise
 import ../state/keeping
@@ -16,6 +19,14 @@ fn surprise_me() {
   seed = u64(Random.below(1 << 32))
   studio.change(it => surprise.surprise(edit it, seed))
   transport.seek(0.0)
+}
+
+action download() {
+  skip if running
+
+  piece = studio.piece
+  bytes = await worker.run(() => wav.wav_of(piece)) else wav.wav_of(piece)
+  Files.download(File([Uint8Array(bytes)], "walkway.wav", type: "audio/wav"))
 }
 
 pub view Toolbar() {
@@ -47,6 +58,14 @@ pub view Toolbar() {
     </button>
     <button class="ghost" on.click={keeping.copy_link()}>
       <Icon name={icons.link}/>"Copy link"
+    </button>
+    <button
+      class="ghost"
+      data-tip="Download {wav.rounds} rounds as a WAV file"
+      aria-busy={download.running}
+      on.click={download()}
+    >
+      <Icon name={icons.download}/>"Save sound"
     </button>
   </div>
 }

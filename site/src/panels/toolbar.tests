@@ -1,4 +1,4 @@
-import test_tabs { css, open_tab }
+import test_tabs { css, open_tab, wait }
 import ../helpers { UnopenedSpeakers, belt_print, choose, speeds }
 import ../state/speakers { Speakers }
 
@@ -23,4 +23,15 @@ test "a surprise puts everyone on the belt, and has them meet" {
   tab.click("Surprise me")
   tab.click("Go to beat 15")
   expect tab.texts(css(".doing")) == List.filled(4, Text("in step with Gran"))
+}
+
+test "the sound is saved once, however often the button is pressed meanwhile" {
+  set_time_limit(120s)
+  tab = open_tab("/")
+  tab.type("Round", "8 beats")
+  tab.type("Tempo", "120")
+  tab.double_click("Save sound")
+  wait(1s)
+  expect tab.downloads().map(file => (file.name, file.body.size))
+    == [("walkway.wav", 44 + 4 * 9 * 32_000)]
 }

@@ -1,0 +1,48 @@
+import codec
+import ../voice/listening { loudness, strongest }
+import ../voice/recording { Note }
+
+const beat = 16_000
+
+// Mia is alone on a belt whose voice sings 220 Hz throughout.
+fn solo() -> Song {
+  var piece = Song("moo ".repeat(8), List.filled(16, Note.a), 4)
+  piece.tempo = 120
+  piece.timbre = :voice
+  piece.is_gran_heard = false
+  piece.change(:mia, :speed(1, 120))
+  piece.change(:mia, :speed(2, 0))
+  piece.change(:mia, :speed(3, -90))
+  piece
+}
+
+fn left_channel(file: [u8]) -> List<F32> {
+  file[44..].chunks(4).map(frame => F32(i16.wrap(frame.le16(0) else 0)) / 32_767.0)
+}
+
+test "the file is two rounds and a second long, and says so" {
+  file = wav_of(solo())
+  expect file.size == 44 + 4 * (8 * beat + 32_000)
+  expect codec.hex(file[..44])
+    == "52494646"
+      + "24c40900"
+      + "57415645"
+      + "666d7420"
+      + "10000000"
+      + "0100"
+      + "0200"
+      + "007d0000"
+      + "00f40100"
+      + "0400"
+      + "1000"
+      + "64617461"
+      + "00c40900"
+}
+
+test "a walk, a run, a ride and a run backward are heard as the rules say" {
+  sound = left_channel(wav_of(solo()))
+  pitches = [0, 1, 3].map(at => strongest(sound[at * beat + 2000..at * beat + 6000], 150, 500, 10))
+  expect pitches == [220, 440, 330]
+  expect loudness(sound[2 * beat + 12_000..3 * beat]) < 0.001
+  expect loudness(sound[..beat]) > 0.05
+}
