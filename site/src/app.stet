@@ -6,12 +6,13 @@ import ./panels/controls { Controls }
 import ./panels/phrase_panel { PhrasePanel }
 import ./panels/toolbar { Toolbar }
 import ./picture/stage { Stage }
+import ./state/keys
 import ./state/speakers { Speakers, WebAudio }
 
 with Speakers = WebAudio {}
 
 view Page() {
-  <div class="page dark">
+  <div class="page dark" on.keydown={keys.press(event)}>
     <header class="masthead">
       <hgroup>
         <h1>"Children on the Moving Walkway"</h1>

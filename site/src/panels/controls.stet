@@ -12,7 +12,12 @@ fn set_tempo(beats_a_minute: Int) {
 
 pub view Controls() {
   <div class="controls">
-    <button class="primary play" on.click={performer.play_or_pause()}>
+    <button
+      class="primary play"
+      data-tip="Play or pause"
+      data-tip-keys="Space"
+      on.click={performer.play_or_pause()}
+    >
       if transport.is_playing {
         <Icon name={icons.pause}/>"Pause"
       } else {
