@@ -21,7 +21,7 @@ test "the walkway plays at its tempo, pauses, and goes back to the start" {
   expect tab.texts(css(".clock")) == ["Round 2 · Beat 3 of 16"]
   tab.click("Back to the start")
   expect tab.texts(css(".clock")) == ["Round 1 · Beat 1 of 16"]
-  expect tab.attribute(css(".belt"), "transform") == "rotate(0.00)"
+  expect tab.attribute(css(".belt"), "transform") == "rotate(-315.00)"
 }
 
 test "a browser with no sound says so, and the walkway still moves" with Speakers = NoSpeakers {} {

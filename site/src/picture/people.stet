@@ -13,17 +13,16 @@ import ./floor { Point, center_x, center_y, inner_radius, on_screen, outer_radiu
 // Those who sing in unison share Gran's bubble.
 data Walker { key person: Person, stance: Stance, is_heard: Bool, has_bubble: Bool }
 
-live on_belt = Kid.all.filter(kid => studio.piece.child(kid).is_on_belt)
 live waiting = Kid.all.filter(kid => not studio.piece.child(kid).is_on_belt)
 
 // They're drawn from the back of the hall to the front.
-live crowd = ([gran_walking()] + @on_belt.map(kid => child_walking(kid))).sorted_by(
+live crowd = ([gran_walking()] + walkers.on_belt.map(kid => child_walking(kid))).sorted_by(
   walker => walker.feet().y.to_int_clamped()
 )
 
 fn gran_walking() -> Walker {
   is_heard = studio.piece.is_gran_heard
-  has_bubble = is_heard or @on_belt.any(kid => walkers.is_in_step(kid))
+  has_bubble = is_heard or walkers.on_belt.any(kid => walkers.is_in_step(kid))
   Walker { person: :gran, stance: walkers.gran, is_heard, has_bubble }
 }
 
@@ -50,6 +49,10 @@ fn Walker.syllable(self) -> Text? {
   if @stance.speed == 0 { none } else { syllable.letters }
 }
 
+fn choose(person: Person) {
+  if Kid.all.first_where(kid => person_of(kid) == person) is some(kid) { studio.choose(kid) }
+}
+
 pub view People() {
   for walker in @crowd { <PlayheadLine walker={walker}/> }
   for walker in @crowd {
@@ -61,6 +64,7 @@ pub view People() {
     if walker.heading() >= 0.0 { <OnBelt walker={walker}/> }
   }
 
+  if transport.is_waiting_to_start { return }
   for walker in @crowd {
     if walker.has_bubble and walker.syllable() is some(letters) {
       <Bubble walker={walker} letters={letters}/>
@@ -83,8 +87,9 @@ view OnBelt(walker: Walker) {
   <g
     class="walker {walker.person.name}"
     transform="translate({walker.feet().pair()}) scale({(facing * size).to_fixed(2)} {size})"
+    on.pointerdown={choose(walker.person)}
   >
-    <ellipse class="shadow" rx="17" ry="5"/>
+    <Shadow person={walker.person}/>
     <Figure
       person={walker.person}
       steps={walker.stance.steps}
@@ -103,11 +108,17 @@ view Waiting(kid: Kid) {
   <g
     class="waiting {person.name}"
     transform="translate({x} {center_y + 14.0}) scale({facing * person.size} {person.size})"
+    on.pointerdown={choose(person)}
   >
-    <ellipse class="shadow" rx="17" ry="5"/>
+    <Shadow person={person}/>
     <path class="suitcase" d="M15-22h16v21h-16zM20-22v-9h6v9"/>
     <Figure person={person} steps={0.0} speed={0} is_singing={false}/>
   </g>
+}
+
+// The chosen child has a ring round their feet.
+view Shadow(person: Person) {
+  <ellipse class="shadow" class.ringed={person == person_of(studio.kid)} rx="21" ry="6"/>
 }
 
 // A higher voice floats higher, and a reversed one is in mirror writing.

@@ -39,3 +39,32 @@ test "after the meeting, the playheads are in one place and there's one voice" {
     expect tab.attribute(css(".playhead.{name}"), "d") == tab.attribute(css(".playhead.gran"), "d")
   }
 }
+
+test "people are carried by the belt as well as by their own feet" {
+  tab = open_tab("/")
+  tab.click("Go to beat 4")
+
+  // In three beats the belt has moved a tile, which brings Juno, who rides, to the very front.
+  // Gran has walked three tiles more, which is three eighths of the way round.
+  expect tab.attribute(css(".belt"), "transform") == "rotate(0.00)"
+  expect tab.attribute(css(".playhead.juno"), "d") == "M600.0,447.1L600.0,541.6"
+  expect tab.attribute(css(".playhead.gran"), "d") == "M780.3,312.1L996.0,245.2"
+}
+
+test "the floor lights up only while everyone is in step" {
+  tab = open_tab("/")
+  tab.click("Go to beat 12")
+  expect tab.count(css(".reunion.lit")) == 0
+  tab.click("Go to beat 13")
+  expect tab.count(css(".reunion.lit")) == 1
+  tab.press_in("Beat 13", "up")
+  expect tab.count(css(".reunion.lit")) == 0
+}
+
+test "the first screen invites a start, and a child can be chosen in the picture" {
+  tab = open_tab("/")
+  tab.click(css(".waiting.pip"))
+  expect tab.is_visible("Give Pip this routine") and tab.count(css(".pip .ringed")) == 1
+  tab.click("Start the walkway")
+  expect tab.is_visible("Pause") and not tab.is_visible("Start the walkway")
+}

@@ -65,7 +65,7 @@ test "a new tempo goes on from the same beat" {
 
 test "someone on the right of the hall is louder on the right" {
   var player = playing([part(60)])
-  player.seek(1.5)
+  player.seek(2.25)
   (left, right) = listen(edit player, 1000)
   expect loudness(right) > 2.0 * loudness(left)
 }

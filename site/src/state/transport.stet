@@ -9,6 +9,7 @@ pub var now = 0.0
 // This counts the times that `now` has been moved by hand, so that the sound can be moved too.
 pub var seeks = 0
 
+pub live is_waiting_to_start = not @is_playing and @now == 0.0
 pub live beat = Size(@now.floor().to_int_clamped(0, 1 << 30))
 pub live round = @beat / studio.piece.beats
 pub live beat_in_round = @beat % studio.piece.beats
