@@ -23,6 +23,8 @@
 
 body { background: var(--night); }
 
+:root, .page { --secondary: #272c50; --accent: #272c50; --popover: #1f2344; }
+
 .page { max-width: 92rem; margin: 0 auto; padding: 0.9rem 1.25rem 2rem; background: none; }
 
 .masthead { display: flex; flex-wrap: wrap; align-items: center; justify-content: space-between; gap: 0.5rem 1.5rem; margin-bottom: 0.8rem; }
@@ -32,7 +34,7 @@ body { background: var(--night); }
 
 main {
   display: grid;
-  grid-template: "show children" auto "phrase children" 1fr / minmax(0, 1.12fr) minmax(0, 1fr);
+  grid-template: "show children" auto "phrase children" 1fr / minmax(0, 1.22fr) minmax(0, 1fr);
   gap: 0.8rem;
 }
 
@@ -57,7 +59,7 @@ label.inline select { width: auto; height: 1.9rem; min-height: 0; padding-block:
 .offered { opacity: 0.25; transition: opacity 0.2s; }
 .children:has(.planner:is(:hover, :focus-within)) .offered { opacity: 1; }
 
-@media (max-width: 62rem) {
+@media (max-width: 70rem) {
   .page { padding-inline: 0.6rem; }
   main { grid-template: "show" "phrase" "children" / minmax(0, 1fr); }
 }

@@ -17,7 +17,7 @@ view Page() {
       <hgroup>
         <h1>"Children on the Moving Walkway"</h1>
         <p>
-          "The belt is a tape, and everyone on it is a playhead. Gran walks it as written. Children run to sing higher, ride to fall silent, and turn back to sing in reverse."
+          "The belt is a tape, and everyone on it is a playhead. Run to sing higher, ride to fall silent, turn back to reverse."
         </p>
       </hgroup>
       <Toolbar/>

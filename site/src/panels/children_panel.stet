@@ -1,6 +1,5 @@
 // A tab for each child, and the tools for the one who's chosen.
 import widgets/tabs
-import ../rules/child { RoundLength }
 import ../rules/song { Kid }
 import ../rules/speed { Gait, Limit, ratio_text, sound_text, walking }
 import ../state/studio
@@ -9,7 +8,6 @@ import ./lead_chart { LeadChart }
 import ./planner_panel { PlannerPanel }
 import ./routine_grid { RoutineGrid }
 
-const round_lengths = [8, 12, 16, 20, 24]
 const limits = Gait.all.filter(gait => gait.speed >= walking).map(gait => Int(gait.speed))
 
 fn doing_now(kid: Kid) -> Text {
@@ -22,11 +20,6 @@ fn doing_now(kid: Kid) -> Text {
 }
 
 fn set_limit(pace: Int) { studio.change_child(:limit(Limit.of(pace) else return)) }
-
-fn set_round_length(beats: Int) {
-  length = RoundLength.of(beats) else return
-  studio.change(it => it.resize(length))
-}
 
 pub view ChildrenPanel() {
   <section class="panel children {studio.kid.name}" aria-label="The children">
@@ -72,12 +65,6 @@ view Settings() {
         for limit in limits {
           <option value={limit}>{ratio_text(Limit(limit))}</option>
         }
-      </select>
-    </label>
-    <label class="inline">
-      "Round"
-      <select value={Int(studio.piece.beats)} on.change={set_round_length(value)}>
-        for beats in round_lengths { <option value={beats}>"{beats} beats"</option> }
       </select>
     </label>
   </div>

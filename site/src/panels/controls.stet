@@ -1,9 +1,17 @@
 // The bar under the picture, which starts and stops the walkway.
 import icons { Icon }
+import ../rules/child { RoundLength }
 import ../state/performer
 import ../state/studio
 import ../state/transport
 import ../voice/recording { Tempo }
+
+const round_lengths = [8, 12, 16, 20, 24]
+
+fn set_round_length(beats: Int) {
+  length = RoundLength.of(beats) else return
+  studio.change(it => it.resize(length))
+}
 
 fn set_tempo(beats_a_minute: Int) {
   tempo = Tempo.of(beats_a_minute) else return
@@ -36,13 +44,10 @@ pub view Controls() {
       "Round {transport.round + 1} · Beat {transport.beat_in_round + 1} of {studio.piece.beats}"
     </p>
     <label class="inline">
-      <input
-        type="checkbox"
-        role="switch"
-        checked={studio.piece.is_gran_heard}
-        on.change={studio.change(it => it.is_gran_heard = checked)}
-      />
-      "Gran sings"
+      "Round"
+      <select value={Int(studio.piece.beats)} on.change={set_round_length(value)}>
+        for beats in round_lengths { <option value={beats}>"{beats} beats"</option> }
+      </select>
     </label>
     <label class="inline">
       "Tempo"

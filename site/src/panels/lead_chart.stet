@@ -9,6 +9,9 @@ import ../state/transport
 
 live beats = studio.piece.beats
 live half_lap = studio.belt_steps / 2
+
+// The chart shows a little more than half a lap, so that no line runs along its edge.
+live reach = @half_lap * 9 / 8
 live others = Kid.all.filter(kid => kid != studio.kid and studio.piece.child(kid).is_on_belt)
 live ending = leads.ending_of(studio.chosen.routine, transport.round, studio.belt_steps)
 
@@ -18,6 +21,7 @@ fn ending_text() -> Text {
     :in_step(0) => "{name} is in step with Gran all the way."
     :in_step(beat) if beat == @beats => "{name} reaches Gran just as this round ends."
     :in_step(beat) => "{name} is in step with Gran from beat {beat + 1}."
+    :apart(lead) if lead == @half_lap => "{name} ends this round half a lap from Gran."
     :apart(lead) => {
       side = if lead > 0 { "ahead of" } else { "behind" }
       "{name} ends this round {beats_text(lead.abs())} {side} Gran, and goes on from there."
@@ -39,13 +43,13 @@ pub view LeadChart() {
     </div>
     <div class="chart">
       <svg
-        viewBox="0 {-@half_lap} {@beats} {studio.belt_steps}"
+        viewBox="0 {-@reach} {@beats} {2 * @reach}"
         preserveAspectRatio="none"
         role="img"
         aria-label="How far each child is from Gran"
       >
         for beat in 4..@beats by 4 {
-          <path class="bar-line" d="M{beat} {-@half_lap}V{@half_lap}"/>
+          <path class="bar-line" d="M{beat} {-@reach}V{@reach}"/>
         }
         <path class="lead gran" d="M0 0H{@beats}"/>
         for kid in @others {

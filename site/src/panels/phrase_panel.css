@@ -1,7 +1,7 @@
 .phrase { display: grid; grid-template-columns: minmax(0, 1fr); grid-template-rows: auto auto 1fr; gap: 0.5rem; padding: 0.8rem 0.9rem 0.9rem; }
-.fields { display: grid; grid-template-columns: minmax(0, 1fr) auto; gap: 0.75rem; }
+.under { display: flex; flex-wrap: wrap; align-items: center; gap: 0.4rem 0.75rem; }
 .words { color: var(--sign); font: 600 1rem var(--font-board); }
-.advice { margin: 0; font-size: 0.8rem; }
+.advice { flex: 1 1 16rem; margin: 0; font-size: 0.8rem; }
 .advice:not(.warning) { color: var(--muted-foreground); }
 
 .tune { min-height: 10.5rem; }
@@ -26,9 +26,5 @@
   border-radius: 6px;
   background: var(--sign);
   color: var(--night);
-  font: 700 clamp(0.45rem, 27cqi, 0.85rem) var(--font-board);
-}
-
-@media (max-width: 34rem) {
-  .fields { grid-template-columns: minmax(0, 1fr); }
+  font: 700 min(135cqi / max(var(--letters), 4), 0.85rem) var(--font-board);
 }

@@ -37,36 +37,45 @@ fn advice(printed: Phrase) -> Text {
     return "The belt is blank. Write a few words to hear something."
   }
 
-  "{syllables.with_noun("syllable", "syllables")} on a belt of {printed.tiles.size} beats. Draw on the grid to change the tune."
+  "{syllables.with_noun("syllable", "syllables")} in {printed.tiles.size} beats. Draw the tune below."
 }
 
 pub view PhrasePanel() {
   <section class="panel phrase" aria-label="The phrase">
-    <div class="fields">
-      <label>
-        "Phrase on the belt"
+    <label>
+      "Phrase on the belt"
+      <input
+        class="words"
+        maxlength="120"
+        autocomplete="off"
+        value={studio.piece.words}
+        on.input={write(value)}
+        on.blur={studio.end_gesture(:typing)}
+      />
+    </label>
+    <div class="under">
+      <p
+        class="advice"
+        class.warning={studio.printed.is_cut_short or studio.printed.has_unsung_letters}
+      >
+        {advice(studio.printed)}
+      </p>
+      <label class="inline">
         <input
-          class="words"
-          maxlength="120"
-          autocomplete="off"
-          value={studio.piece.words}
-          on.input={write(value)}
-          on.blur={studio.end_gesture(:typing)}
+          type="checkbox"
+          role="switch"
+          checked={studio.piece.is_gran_heard}
+          on.change={studio.change(it => it.is_gran_heard = checked)}
         />
+        "Gran sings"
       </label>
-      <label>
+      <label class="inline">
         "Sound"
         <select value={studio.piece.timbre} on.change={studio.change(it => it.timbre = value)}>
           for timbre in Timbre.all { <option value={timbre.name}>{timbre.label}</option> }
         </select>
       </label>
     </div>
-    <p
-      class="advice"
-      class.warning={studio.printed.is_cut_short or studio.printed.has_unsung_letters}
-    >
-      {advice(studio.printed)}
-    </p>
     <Sketchpad
       class="tune"
       aria-label="Tune"
@@ -105,6 +114,6 @@ view NoteColumn(column: Int, letters: Text) {
       set_note(Cell { column, row: row + moved })
     }
   >
-    <span class="note" style.grid-row="{row + 1}">{letters}</span>
+    <span class="note" style.grid-row="{row + 1}" style.--letters={letters.size}>{letters}</span>
   </div>
 }

@@ -9,9 +9,9 @@ const field = "Phrase on the belt"
 test "a new phrase is printed on the belt, and undone in one step" {
   tab = open_tab("/")
   tab.type(field, "Hello, gate 9")
-  expect belt_print(tab) == "HE-LLOGATENINE"
-  expect tab.texts(css(".note")) == ["he", "llo", "gate", "nine"]
-  expect tab.has_text(css(".advice"), "4 syllables on a belt of 8 beats")
+  expect belt_print(tab) == "HEL-LOGATENINE"
+  expect tab.texts(css(".note")) == ["hel", "lo", "gate", "nine"]
+  expect tab.has_text(css(".advice"), "4 syllables in 8 beats")
   tab.click("Undo")
   expect tab.value(field) == "The moving walkway is ending" and tab.is_disabled("Undo")
   tab.click("Redo")

@@ -85,7 +85,7 @@ test "a plan that relied on a lap is offered afresh when the belt gets longer" {
   tab = open_tab("/")
   choose(tab, "Theo")
   tab.type("Phrase on the belt", "la ".repeat(16))
-  expect tab.has_text(css(".ending"), "8 beats ahead of Gran")
+  expect tab.has_text(css(".ending"), "half a lap from Gran")
   tab.click("Give Theo this routine")
   expect speeds(tab) == "30×8 120×4 60×4"
 }

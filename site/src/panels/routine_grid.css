@@ -1,6 +1,7 @@
 .ruler { display: grid; grid-auto-columns: minmax(0, 1fr); grid-auto-flow: column; }
 
 .ruler button {
+  container-type: inline-size;
   min-width: 0;
   height: 1.4rem;
   min-height: 0;
@@ -12,6 +13,10 @@
 
 .ruler .offbeat { color: var(--muted-foreground); font-weight: 400; }
 .ruler .current { background: var(--sign); color: var(--night); }
+
+@container (max-width: 1.25rem) {
+  .offbeat:not(.current) span { visibility: hidden; }
+}
 
 .scale { display: grid; grid-auto-rows: 1rem; color: var(--muted-foreground); font-size: 0.7rem; line-height: 1rem; }
 .scale div { display: flex; justify-content: end; white-space: nowrap; }
@@ -36,6 +41,5 @@
 }
 
 @media (max-width: 34rem) {
-  .ruler .offbeat { font-size: 0; }
   .scale span { display: none; }
 }

@@ -61,7 +61,7 @@ view Ruler() {
         aria-label="Go to beat {beat + 1}"
         on.click={transport.seek(F64(transport.round * @beats + beat))}
       >
-        "{beat + 1}"
+        <span>"{beat + 1}"</span>
       </button>
     }
   </div>

@@ -6,11 +6,11 @@ import ../rules/speed { Speed, steps_per_tile }
 // `lane` is the radius that they walk at, and `nudge` keeps them from hiding each other when
 // they're in step.
 pub table Person | title: Str | size: F64 | lane: F64 | nudge: F64 {
-  gran           | "Gran"     | 1.42      | 282.0     | 0.0
-  theo           | "Theo"     | 1.08      | 318.0     | -26.0
-  mia            | "Mia"      | 1.04      | 352.0     | 26.0
-  juno           | "Juno"     | 0.98      | 386.0     | -12.0
-  pip            | "Pip"      | 0.84      | 420.0     | 12.0
+  gran           | "Gran"     | 1.55      | 282.0     | 0.0
+  theo           | "Theo"     | 1.22      | 318.0     | -38.0
+  mia            | "Mia"      | 1.16      | 352.0     | 26.0
+  juno           | "Juno"     | 1.10      | 386.0     | -12.0
+  pip            | "Pip"      | 0.95      | 420.0     | 12.0
 }
 
 pub table person_of(kid: Kid) -> Person {

@@ -102,7 +102,7 @@ view OnBelt(walker: Walker) {
 // A child who isn't on the belt waits with the luggage in the middle.
 view Waiting(kid: Kid) {
   person = person_of(kid)
-  x = center_x + [-190.0, -130.0, 130.0, 190.0][Int(kid)]
+  x = center_x + [-208.0, -152.0, 152.0, 208.0][Int(kid)]
   facing = if x < center_x { 1.0 } else { -1.0 }
 
   <g

@@ -7,7 +7,7 @@
 
 .reunion { opacity: 0; transition: opacity 0.5s; }
 .lit { opacity: 1; transition-duration: 0.12s; }
-.reunion circle { fill: #ffcf3f30; stroke: var(--sign); stroke-width: 14; }
+.reunion circle { fill: #4b3a6b; stroke: var(--sign); stroke-width: 14; }
 .reunion text { fill: var(--sign); font: 700 46px var(--font-board); text-anchor: middle; }
 
 @media (max-width: 34rem) {

@@ -26,7 +26,7 @@ pub fn lines_of(moves: Routine, round: Size, belt_steps: Int) -> List<List<Int>>
   }
 
   first_lap = (lowest + belt_steps / 2).floor_div(belt_steps)
-  last_lap = (highest + belt_steps / 2).floor_div(belt_steps)
+  last_lap = max((highest + belt_steps / 2 - 1).floor_div(belt_steps), first_lap)
   List.filled_by(last_lap - first_lap + 1, i => leads.map(it => it - (first_lap + i) * belt_steps))
 }
 
@@ -38,6 +38,7 @@ test "a round ends in step only if the child is with Gran" {
 }
 
 test "a line starts where the round before ended, and comes round the loop" {
+  expect lines_of(Routine { speeds: [120, 120, 0, 0] }, 0, 240) == [[0, 60, 120, 60, 0]]
   expect lines_of(Routine { speeds: [120, 30] }, 1, 480) == [[30, 90, 60]]
   expect lines_of(Routine { speeds: [-120, -120] }, 0, 480) == [[480, 300, 120], [0, -180, -360]]
 }

@@ -25,13 +25,13 @@ pub table Gait   | speed: Speed | ratio: Str | interval: Str {
   fourth_up      | 80           | "1⅓"       | "a fourth up"
   major_third_up | 75           | "1¼"       | "a major third up"
   minor_third_up | 72           | "1⅕"       | "a minor third up"
-  walk           | 60           | "1"        | "at pitch"
+  walk           | 60           | "1"        | "same pitch"
   fourth_down    | 45           | "¾"        | "a fourth down"
   fifth_down     | 40           | "⅔"        | "a fifth down"
   octave_down    | 30           | "½"        | "an octave down"
   ride           | 0            | "0"        | "silent"
   back_slow      | -30          | "½"        | "an octave down"
-  back           | -60          | "1"        | "at pitch"
+  back           | -60          | "1"        | "same pitch"
   back_fast      | -90          | "1½"       | "a fifth up"
   back_sprint    | -120         | "2"        | "an octave up"
 }

@@ -80,7 +80,8 @@ fn Rule.has_vowel(self) -> Bool { @sounds.any(sound => sound is :vowel(_)) }
 // Whether these two can begin a syllable together, as "pl" and "tr" do.
 fn is_cluster(first: Rule, second: Rule) -> Bool {
   [:consonant(lead)] = first.sounds else return false
-  lead.manner == :stop and second.letters == "r" or lead is :p | :b and second.letters is "l" | "le"
+  if second.letters == "l" { return lead is :p | :b }
+  lead.manner == :stop and second.letters is "r" | "le"
 }
 
 // Where the syllable whose vowel is at `vowel` begins, given where the one before has its vowel.
@@ -131,5 +132,17 @@ pub fn syllables_of(word: Str) -> List<Syllable> {
   }
 
   syllables.push(syllable_of(spelled[start..]))
+  share_double_letters(edit syllables)
   syllables
+}
+
+// A doubled consonant is sung once, but it's printed as "hel-lo" and not as "he-llo".
+fn share_double_letters(edit syllables: [Syllable]) {
+  for i in 1..syllables.size {
+    letters = copy syllables[i].letters
+    if letters.size > 2 and letters[0] == letters[1] and not vowel_letters.has(letters[0]) {
+      syllables[i - 1].letters.add(letters[..1])
+      syllables[i].letters = letters[1..]
+    }
+  }
 }

@@ -25,7 +25,8 @@ expect said("don't lose my little suitcase") == "dOWnt lUWz mAY lIH-tAHl sUWt-kE
 expect said("hmm") == "hmAH"
 
 expect printed("walkway") == "walk-way"
-expect printed("attention") == "a-tten-tion"
+expect printed("attention") == "at-ten-tion"
+expect printed("wiggle") == "wig-gle"
 expect printed("singing") == "sing-ing"
 
 test "no rule has more than one vowel, which would hide a syllable" {
