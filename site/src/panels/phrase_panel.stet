@@ -13,7 +13,7 @@ live gran_tile = walkers.gran.tile
 
 fn write(text: Str) {
   words = Words.of(text) else return
-  studio.change(it => it.words = words, during: :typing)
+  studio.change(it => it.rewrite(words), during: :typing)
 }
 
 // A rest has no note to show, so its column is left alone.

@@ -81,10 +81,22 @@ test "the start and the meeting stay in order, and inside the round" {
   expect tab.value("Meet on beat") == "7"
 }
 
-test "a plan that relied on a lap is offered afresh when the belt gets longer" {
+test "a plan that relied on a lap is made afresh when the belt gets longer" {
   tab = open_tab("/")
   choose(tab, "Theo")
+  expect speeds(tab) == "30×8 0×4 60×4"
   tab.type("Phrase on the belt", "la ".repeat(16))
+  expect speeds(tab) == "30×8 120×4 60×4" and tab.has_text(css(".ending"), "from beat 13")
+}
+
+test "a routine that was changed by hand is left alone when the belt gets longer" {
+  tab = open_tab("/")
+  choose(tab, "Theo")
+  tab.press_in("Beat 15", "up")
+  tab.press_in("Beat 15", "up")
+  tab.press_in("Beat 16", "down")
+  tab.type("Phrase on the belt", "la ".repeat(16))
+  expect speeds(tab) == "30×8 0×4 60×2 75×1 45×1"
   expect tab.has_text(css(".ending"), "half a lap from Gran")
   tab.click("Give Theo this routine")
   expect speeds(tab) == "30×8 120×4 60×4"

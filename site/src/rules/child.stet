@@ -74,6 +74,12 @@ pub fn Child.proposal(self, belt_steps: BeltSteps) -> Proposal {
   planner.propose(@routine, @wish, @limit, belt_steps)
 }
 
+// The routine is the one that the planner would propose.
+pub fn Child.is_following_wish(self, belt_steps: BeltSteps) -> Bool {
+  proposal = @proposal(belt_steps) catch _ { return false }
+  @is_on_belt and proposal.routine == @routine
+}
+
 // Takes up the proposed routine, or fails as the planner does.
 pub fn Child.follow_wish(edit self, belt_steps: BeltSteps) {
   claim @routine.beats() == old @routine.beats() and @limit == old @limit

@@ -14,8 +14,8 @@ test "a change is replayed only if its beat has been reached" {
 test "a new tune goes straight on, and a belt of another length starts again" {
   var after = opening
   after.tune[0] = :e
-  after.words = "Some other words"
+  after.rewrite("Some other words")
   expect beat_to_replay(opening, after, 40) is none
-  after.words = "These words are much too long for a belt of eight"
+  after.rewrite("These words are much too long for a belt of eight")
   expect beat_to_replay(opening, after, 40) == 0
 }

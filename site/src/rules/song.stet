@@ -19,7 +19,7 @@ pub type Words = Text where it.size <= 480
 pub type Tune = List<Note> where it.size == max_tiles
 
 pub type Song {
-  pub words: Words,
+  pub readonly words: Words,
   pub tune: Tune,
   pub timbre: Timbre = :both,
   pub tempo: Tempo = 88,
@@ -44,6 +44,19 @@ pub fn Song.belt_steps(self) -> BeltSteps { Phrase.of(@words).tiles.size * steps
 
 pub fn Song.recording(self) -> Recording {
   Recording { tiles: Phrase.of(@words).tiles, tune: @tune, timbre: @timbre, tempo: @tempo }
+}
+
+// A plan may count on gaining or losing a lap. So if the belt changes length, the children who were
+// following one are given it afresh. A routine that was drawn by hand is left alone.
+pub fn Song.rewrite(edit self, words: Words) {
+  old_steps = @belt_steps()
+  @words = words
+  new_steps = @belt_steps()
+  for edit child in @children {
+    if child.is_following_wish(old_steps) {
+      child.follow_wish(new_steps) catch _ {}
+    }
+  }
 }
 
 pub fn Song.resize(edit self, beats: RoundLength) {
