@@ -23,7 +23,8 @@
 
 body { background: var(--night); }
 
-:root, .page { --secondary: #272c50; --accent: #272c50; --popover: #1f2344; }
+/* The page is always dark, and its buttons and menus are the blue of the terminal at night. */
+.dark { --secondary: #272c50; --accent: #272c50; --popover: #1f2344; }
 
 .page { max-width: 92rem; margin: 0 auto; padding: 0.9rem 1.25rem 2rem; background: none; }
 

@@ -6,10 +6,10 @@ import ../playback/player { Part, Player }
 import ./recorder
 import ./speakers { Speakers }
 import ./studio
-import ./transport
+import ./transport { Cue }
 
 // What the player has to be told whenever it changes.
-data Orders { takes: Int, parts: List<Part>, is_playing: Bool, seeks: Int }
+data Orders { takes: Int, parts: List<Part>, is_playing: Bool, cue: Cue }
 
 // A browser allows sound only after a click or a key press, so this is made at the first Play.
 var context: AudioContext? = none
@@ -19,7 +19,7 @@ live orders = Orders {
   takes: recorder.takes,
   parts: player.parts_of(studio.piece),
   is_playing: transport.is_playing,
-  seeks: transport.seeks,
+  cue: transport.cue,
 }
 
 pub fn play_or_pause() {
@@ -52,7 +52,7 @@ task perform {
   }
 
   node.connect(audio.destination)
-  var sent = Orders { takes: 0, parts: [], is_playing: false, seeks: -1 }
+  var sent = Orders { takes: 0, parts: [], is_playing: false, cue: transport.cue }
   loop {
     wanted = @orders
     if wanted != sent { await send(edit kept, wanted, sent) }
@@ -64,11 +64,12 @@ task perform {
 
 fn send(edit kept: Kept<Player>, wanted: Orders, sent: Orders) {
   tape = if wanted.takes == sent.takes { none } else { recorder.tape }
-  is_cued = wanted.seeks != sent.seeks or wanted.is_playing != sent.is_playing or sent.takes == 0
-  now = transport.now
+
+  // The sound waits for its first tape, and then starts from the cue so that none of it is missed.
+  is_cued = wanted.cue != sent.cue or sent.takes == 0
   await kept.run((edit it) => {
     if tape is some(new_tape) { it.load(new_tape) }
-    if is_cued { it.seek(now) }
+    if is_cued { it.seek(wanted.cue.beats) }
     it.cast(wanted.parts)
     it.set_playing(wanted.is_playing and wanted.takes > 0)
   })
@@ -77,8 +78,11 @@ fn send(edit kept: Kept<Player>, wanted: Orders, sent: Orders) {
 // The sound has its own clock, which also runs on while the tab is hidden.
 fn keep_picture_in_time(edit kept: Kept<Player>, audio: AudioContext, sent: Orders) {
   played = await kept.run(it => it.beats())
-  if @orders != sent or sent.takes == 0 { return }
-  transport.follow(
-    played - (audio.base_latency + audio.output_latency) * F64(studio.piece.tempo) / 60.0
-  )
+  if @orders != sent or sent.takes == 0 or audio.state != :running { return }
+  transport.follow(played - seconds_to_ear(audio) * F64(studio.piece.tempo) / 60.0)
+}
+
+// Wireless headphones can be a good part of a beat behind, though not every browser says so.
+fn seconds_to_ear(audio: AudioContext) -> F64 {
+  audio.base_latency + if audio.supports("outputLatency") { audio.output_latency } else { 0.0 }
 }

@@ -6,8 +6,10 @@ pub var is_playing = false
 // Beats since everyone stepped on. It goes on counting through later rounds.
 pub var now = 0.0
 
-// This counts the times that `now` has been moved by hand, so that the sound can be moved too.
-pub var seeks = 0
+// Where the clock was last set, for the sound to start from. The count tells apart two cues that
+// are for the same place.
+pub data Cue { count: Int, beats: F64 }
+pub var cue = Cue { count: 0, beats: 0.0 }
 
 pub live is_waiting_to_start = not @is_playing and @now == 0.0
 pub live beat = Size(@now.floor().to_int_clamped(0, 1 << 30))
@@ -17,16 +19,19 @@ pub live beat_in_round = @beat % studio.piece.beats
 // How much of this round has gone by, from 0 to 1.
 pub live through_round = @now / F64(studio.piece.beats) - F64(@round)
 
-pub fn toggle() { @is_playing = not @is_playing }
+pub fn toggle() {
+  @is_playing = not @is_playing
+  seek(@now)
+}
 
 pub fn seek(beats: F64) {
   @now = beats
-  @seeks += 1
+  @cue = Cue { count: @cue.count + 1, beats }
 }
 
 // Moves toward what's being heard: gently if that's close, so that nobody is seen to stumble.
 pub fn follow(heard: F64) {
-  lag = max(heard, 0.0) - @now
+  lag = max(heard, @cue.beats) - @now
   @now += if lag.abs() < 0.5 { lag * 0.25 } else { lag }
 }
 
