@@ -39,3 +39,18 @@ test "the waveform on the belt has an outer and an inner edge, with 36 points a 
   outline = tab.attribute(css(".waveform"), "d") else ""
   expect outline.count("M") == 2 and outline.count(",") == 2 * 36 * 8
 }
+
+test "the page fits a phone, even with the longest round and phrase" {
+  tab = open_tab("/")
+  tab.resize(360, 740)
+  tab.click("Scenes")
+  tab.click("Nearly there: a round")
+  expect not tab.overflows_horizontally(css("html"))
+}
+
+test "nothing that someone presses at random breaks the page" {
+  set_time_limit(180s)
+  tab = open_tab("/")
+  tab.set_frame_rate(2)
+  tab.run_random_steps(80)
+}
