@@ -43,3 +43,9 @@ pub fn speeds(tab: BrowserTab) -> Text {
 
   runs.map(((speed, beats)) => "{speed}×{beats}").join(" ")
 }
+
+// The value of one property in an element's own style.
+pub fn style_of(tab: BrowserTab, target: Str, property: Str) -> Text {
+  style = tab.attribute(target, "style") else ""
+  (style.cut_text("{property}:").1 else "").cut(';').0.trim()
+}

@@ -1,5 +1,5 @@
-import test_tabs { css, open_tab }
-import ../helpers { UnopenedSpeakers, belt_print, draw }
+import test_tabs { css, open_tab, wait }
+import ../helpers { UnopenedSpeakers, belt_print, draw, style_of }
 import ../state/speakers { Speakers }
 
 with test_tabs, Speakers = UnopenedSpeakers {}
@@ -46,4 +46,23 @@ test "a stroke across the grid sets every note that it crosses" {
   expect notes == ["high E", "high D", "B", "A", "B"]
   tab.click("Undo")
   expect tab.is_disabled("Undo")
+}
+
+test "a higher note is drawn higher" {
+  tab = open_tab("/")
+  rows = ["the", "mo", "walk"].map(it => style_of(tab, css(".note", text: it), "grid-row"))
+  expect rows == ["7", "5", "3"]
+}
+
+test "another sound records another tape" {
+  set_time_limit(120s)
+  tab = open_tab("/")
+  wait(1s)
+  with_voice = tab.attribute(css(".waveform"), "d")
+  tab.type("Sound", "Chime")
+  wait(1s)
+  expect tab.attribute(css(".waveform"), "d") != with_voice
+  tab.click("Undo")
+  wait(1s)
+  expect tab.attribute(css(".waveform"), "d") == with_voice
 }

@@ -1,5 +1,5 @@
 import test_tabs { css, open_blank_tab, open_tab, wait }
-import ../helpers { UnopenedSpeakers, choose, draw, middle_of, speeds }
+import ../helpers { UnopenedSpeakers, choose, draw, middle_of, speeds, style_of }
 import ../state/speakers { Speakers }
 
 with test_tabs, Speakers = UnopenedSpeakers {}
@@ -83,4 +83,31 @@ test "a faster tempo gets through more beats" {
   tab.click("Play")
   wait(5.3s)
   expect tab.texts(css(".clock")) == ["Round 1 · Beat 11 of 16"]
+}
+
+test "each bar runs from the row for riding to the row for its speed" {
+  tab = open_tab("/")
+  choose(tab, "Juno")
+
+  // There are 15 rows. Riding is the middle of the 11th, and the sprints are the first and last.
+  drawn = [1, 5, 12].map(beat => {
+    column = `[aria-label="Beat ` + "{beat}" + `"]`
+    (tip, bar) = (css("{column} .tip"), css("{column} .bar"))
+    [style_of(tab, tip, "top"), style_of(tab, bar, "top"), style_of(tab, bar, "height")].join(" ")
+  })
+
+  expect drawn == ["70% 70% 0%", "3.33% 3.33% 66.67%", "96.67% 70% 26.67%"]
+}
+
+test "the cursor starts again in each round, and the ruler stays in that round" {
+  tab = open_tab("/")
+  tab.set_frame_rate(5)
+  tab.click("Go to beat 16")
+  tab.click("Play")
+  wait(2s)
+  tab.click("Pause")
+  tab.click("Go to beat 5")
+  expect tab.texts(css(".clock")) == ["Round 2 · Beat 5 of 16"]
+  expect style_of(tab, css(".grid .cursor"), "left") == "25%"
+  expect style_of(tab, css(".chart .cursor"), "left") == "25%"
 }

@@ -68,3 +68,13 @@ test "the first screen invites a start, and a child can be chosen in the picture
   tab.click("Start the walkway")
   expect tab.is_visible("Pause") and not tab.is_visible("Start the walkway")
 }
+
+test "a child turns round to run backward" {
+  tab = open_tab("/")
+
+  // On both of these beats Juno is near the front, where the belt runs to the right.
+  tab.click("Go to beat 12")
+  expect (tab.attribute(css(".walker.juno"), "transform") else "").contains("scale(-1.10 ")
+  tab.click("Go to beat 4")
+  expect (tab.attribute(css(".walker.juno"), "transform") else "").contains("scale(1.10 ")
+}
