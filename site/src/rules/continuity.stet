@@ -27,6 +27,7 @@ fn first_difference(before: Routine, after: Routine, last: Size) -> Size? {
 
   var beat: Size = 0
   while beat < last and before.speed_on(beat) == after.speed_on(beat) {
+    // Routines that have had the same speeds so far have reached the same place.
     invariant beat <= last and before.steps_by(beat) == after.steps_by(beat)
 
     proof each_beat_adds_its_speed(before, beat, beat + 1)

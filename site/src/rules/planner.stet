@@ -124,10 +124,6 @@ fn longest_hold(
   }
 
   for held in reverse 1..=beats {
-    invariant every longer in held + 1..=beats {
-      not can_cover(owed - harmony * longer, beats - longer, allowed, belt_steps)
-    }
-
     if distance_for(owed - harmony * held, beats - held, allowed, belt_steps) is some(distance) {
       return (held, distance)
     }

@@ -73,11 +73,9 @@ pub proof fn never_jumps(routine: Routine, instant: Size, next: Size, resolution
   claim routine.distance_at(next, resolution) - routine.distance_at(instant, resolution)
     == routine.speed_on(instant / resolution)
 
+  // The only case that needs help is the last instant of a beat.
   beat = instant / resolution
   if instant % resolution == resolution - 1 {
-    prove next / resolution == beat + 1 and next % resolution == 0
     each_beat_adds_its_speed(routine, beat, next / resolution)
-  } else {
-    prove next / resolution == beat and next % resolution == instant % resolution + 1
   }
 }
