@@ -18,4 +18,5 @@
 @media (max-width: 34rem) {
   .tools { padding-inline: 0.5rem; }
   .kid { padding-inline: 0.5rem; }
+  .doing { height: 2.5em; white-space: normal; }
 }
