@@ -47,3 +47,25 @@ test "no change of speed makes a click" (speeds: List<Speed>) {
   // At double speed, this tone changes by at most 0.236 a sample.
   for i in 1..sound.size { expect F64(sound[i] - sound[i - 1]).abs() < 0.25 }
 }
+
+test "a child who drifts goes on from where each round ended" (moves: Routine) {
+  // Each sample of this tape is its own position, so what's read says where the playhead is.
+  counting = Tape { samples: List.filled_by(40, i => F32(i)), beat_samples: 5 }
+  var head = Playhead(), sixtieths = 0, instant: Size = 0
+  for _round in 0..10 {
+    for pace in moves.speeds {
+      for _ in 0..5 {
+        _ = head.play(counting, moves, instant)
+
+        // Between the last sample and the first, the tape falls back from 39 to 0.
+        place = F64(sixtieths.floor_mod(40 * 60)) / 60.0
+        expect head.last_read.is_near(
+          if place <= 39.0 { place } else { 39.0 * (40.0 - place) },
+          1e-9,
+        )
+        sixtieths += pace
+        instant += 1
+      }
+    }
+  }
+}

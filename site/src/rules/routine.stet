@@ -60,6 +60,12 @@ pub fn moves_of(speeds: [Speed]) -> List<Move> {
   moves
 }
 
+// Every round has the routine's speeds, in order.
+pub proof fn repeats_each_round(routine: Routine, round: Size, in_round: Size, beat: Size) {
+  require in_round < routine.speeds.size and beat == round * routine.speeds.size + in_round
+  claim routine.speed_on(beat) == routine.speeds[in_round]
+}
+
 pub proof fn each_beat_adds_its_speed(routine: Routine, beat: Size, next: Size) {
   require next == beat + 1
   claim routine.steps_by(0) == 0
