@@ -78,3 +78,16 @@ test "a child turns round to run backward" {
   tab.click("Go to beat 4")
   expect (tab.attribute(css(".walker.juno"), "transform") else "").contains("scale(1.10 ")
 }
+
+test "the meeting comes again in the next round, but not for a child who has drifted" {
+  tab = open_tab("/")
+  tab.set_frame_rate(5)
+  tab.press_in("Beat 16", "up")
+  tab.click("Go to beat 16")
+  tab.click("Play")
+  wait(1s)
+  tab.click("Pause")
+  tab.click("Go to beat 13")
+  expect tab.texts(css(".clock")) == ["Round 2 · Beat 13 of 16"]
+  expect tab.texts(css(".doing"))[..3] == ["same pitch", "in step with Gran", "in step with Gran"]
+}

@@ -31,6 +31,14 @@ pub spec fn is_in_step(routine: Routine, beat: Size, belt_steps: BeltSteps) -> B
   (routine.steps_by(beat) - beat * steps_per_tile).floor_mod(belt_steps) == 0
 }
 
+// The child is in step as this beat of the first round begins, and walks until the round ends.
+// meeting.stet proves that they then meet on it in every round.
+pub spec fn meets_on(routine: Routine, meeting: Beat, belt_steps: BeltSteps) -> Bool {
+  meeting < routine.beats()
+    and is_in_step(routine, meeting, belt_steps)
+    and every beat in meeting..routine.beats() { routine.speeds[beat] == walking }
+}
+
 // Some distance that these speeds can cover in this many beats ends `gap` steps round the loop.
 spec fn can_cover(gap: Int, beats: Int, allowed: Allowed, belt_steps: BeltSteps) -> Bool {
   any distance in allowed.slowest * beats..=allowed.fastest * beats {
@@ -58,7 +66,7 @@ pub fn propose(
     every speed in result.routine.speeds { -limit <= speed <= limit }
   }
 
-  claim if succeeds { is_in_step(result.routine, request.meeting, belt_steps) }
+  claim if succeeds { meets_on(result.routine, request.meeting, belt_steps) }
   claim if succeeds { 1 <= result.harmony_beats <= request.meeting - request.start }
   claim if succeeds {
     every beat, speed in result.routine.speeds {

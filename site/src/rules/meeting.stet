@@ -1,0 +1,59 @@
+// A meeting is planned for the first round. These proofs show that it comes again in every round.
+import ./planner { Beat, BeltSteps, is_in_step, meets_on }
+import ./routine { Resolution, Routine, steady_walk, total }
+import ./speed { steps_per_tile, walking }
+
+// At each instant from the meeting beat of any round to the end of that round, the child is at
+// Gran's place on the loop and going at her speed.
+pub proof fn meets_in_every_round(
+  routine: Routine,
+  meeting: Beat,
+  belt_steps: BeltSteps,
+  instant: Size,
+  resolution: Resolution,
+) {
+  require meets_on(routine, meeting, belt_steps)
+  require instant / resolution % routine.beats() >= meeting
+
+  claim routine.speed_on(instant / resolution) == steady_walk.speed_on(instant / resolution)
+  claim routine.distance_at(instant, resolution).floor_mod(belt_steps * resolution)
+    == steady_walk.distance_at(instant, resolution).floor_mod(belt_steps * resolution)
+
+  beat = instant / resolution
+  in_step_in_every_round(routine, meeting, belt_steps, beat)
+  laps = (routine.steps_by(beat) - beat * steps_per_tile).floor_div(belt_steps)
+  prove routine.steps_by(beat) == beat * steps_per_tile + laps * belt_steps
+  prove steady_walk.steps_by(beat) == beat * steps_per_tile
+  prove routine.speed_on(beat) == walking
+  prove routine.distance_at(instant, resolution)
+    == steady_walk.distance_at(instant, resolution) + laps * (belt_steps * resolution)
+  laps_are_forgotten(steady_walk.distance_at(instant, resolution), laps, belt_steps * resolution)
+}
+
+proof fn laps_are_forgotten(place: Int, laps: Int, length: Int) {
+  require length > 0
+  claim (place + laps * length).floor_mod(length) == place.floor_mod(length)
+}
+
+proof fn in_step_in_every_round(
+  routine: Routine,
+  meeting: Beat,
+  belt_steps: BeltSteps,
+  beat: Size,
+) {
+  require meets_on(routine, meeting, belt_steps) and beat % routine.beats() >= meeting
+  claim is_in_step(routine, beat, belt_steps)
+
+  beats = routine.beats()
+  lead = total(routine.speeds[..meeting]) - meeting * steps_per_tile
+  prove lead.floor_mod(belt_steps) == 0
+  prove every later in meeting..=beats {
+    total(routine.speeds[..later]) == lead + later * steps_per_tile
+  }
+
+  prove total(routine.speeds) == lead + beats * steps_per_tile
+
+  // Each round gains the same whole number of laps.
+  prove routine.steps_by(beat) - beat * steps_per_tile == (beat / beats + 1) * lead
+  laps_are_forgotten(0, (beat / beats + 1) * lead.floor_div(belt_steps), belt_steps)
+}
