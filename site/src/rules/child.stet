@@ -37,10 +37,19 @@ fn within(speed: Speed, limit: Limit) -> Speed {
   if speed > limit { limit } else if speed < -limit { -limit } else { speed }
 }
 
-pub fn Child.set_on_belt(edit self, is_on_belt: Bool) { @is_on_belt = is_on_belt }
+pub fn Child.set_on_belt(edit self, is_on_belt: Bool) {
+  claim self == Child { ..old self, is_on_belt }
+
+  @is_on_belt = is_on_belt
+}
 
 // Too fast a speed becomes the child's top speed. A beat past the end of the round is ignored.
 pub fn Child.set_speed(edit self, beat: Size, speed: Speed) {
+  claim @routine.beats() == old @routine.beats() and @limit == old @limit and @wish == old @wish
+  claim every at, now in @routine.speeds {
+    now == if at == beat { speed.clamp(-@limit, @limit) } else { (old @routine).speeds[at] }
+  }
+
   if beat >= @routine.beats() { return }
   @routine.speeds[beat] = within(speed, @limit)
   @is_on_belt = true
@@ -48,13 +57,18 @@ pub fn Child.set_speed(edit self, beat: Size, speed: Speed) {
 
 // Slows down any beats that would now be too fast.
 pub fn Child.set_limit(edit self, limit: Limit) {
+  claim @routine.beats() == old @routine.beats() and @limit == limit
+  claim @wish == old @wish and @is_on_belt == old @is_on_belt
+  claim every at, now in @routine.speeds { now == (old @routine).speeds[at].clamp(-limit, limit) }
+
   @routine = Routine { speeds: @routine.speeds.map(speed => within(speed, limit)) }
   @limit = limit
 }
 
 // A longer round is filled out with walking.
 pub fn Child.resize(edit self, beats: RoundLength) {
-  claim @routine.beats() == beats
+  claim @routine.beats() == beats and @limit == old @limit and @is_on_belt == old @is_on_belt
+  claim every at, now in @routine.speeds { now == ((old @routine).speeds.get(at) else walking) }
 
   var speeds = copy @routine.speeds
   speeds.truncate(beats)
@@ -63,7 +77,12 @@ pub fn Child.resize(edit self, beats: RoundLength) {
   @routine = Routine { speeds }
 }
 
-pub fn Child.set_wish(edit self, wish: Request) { @wish = fitted(wish, @routine.beats()) }
+pub fn Child.set_wish(edit self, wish: Request) {
+  claim self == Child { ..old self, wish: @wish }
+  claim if wish.meeting < @routine.beats() { @wish == wish }
+
+  @wish = fitted(wish, @routine.beats())
+}
 
 fn fitted(wish: Request, beats: RoundLength) -> Request {
   meeting = min(wish.meeting, beats - 1)
@@ -74,8 +93,25 @@ pub fn Child.proposal(self, belt_steps: BeltSteps) -> Proposal {
   planner.propose(@routine, @wish, @limit, belt_steps)
 }
 
+// What the planner would propose for this child's own routine, wish and limit, unless it refuses.
+pub spec fn Child.planned(self, belt_steps: BeltSteps) -> Routine? {
+  some(planner.propose(@routine, @wish, @limit, belt_steps).routine) catch _ { none }
+}
+
+// This child has taken up the planner's proposal for `before`, or is unchanged if there was none.
+pub spec fn Child.is_replanned(self, before: Child, belt_steps: BeltSteps) -> Bool {
+  plan = before.planned(belt_steps) else return self == before
+  @routine == plan
+    and @is_on_belt
+    and @limit == before.limit
+    and @wish == before.wish
+    and planner.meets_on(@routine, @wish.meeting, belt_steps)
+}
+
 // The routine is the one that the planner would propose.
 pub fn Child.is_following_wish(self, belt_steps: BeltSteps) -> Bool {
+  claim result == (@is_on_belt and @planned(belt_steps) == @routine)
+
   proposal = @proposal(belt_steps) catch _ { return false }
   @is_on_belt and proposal.routine == @routine
 }
@@ -83,7 +119,8 @@ pub fn Child.is_following_wish(self, belt_steps: BeltSteps) -> Bool {
 // Takes up the proposed routine, or fails as the planner does.
 pub fn Child.follow_wish(edit self, belt_steps: BeltSteps) {
   claim @routine.beats() == old @routine.beats() and @limit == old @limit
-  claim if succeeds { planner.is_in_step(@routine, @wish.meeting, belt_steps) }
+  claim if succeeds { planner.meets_on(@routine, @wish.meeting, belt_steps) }
+  claim @is_replanned(old self, belt_steps)
 
   @routine = @proposal(belt_steps).routine
   @is_on_belt = true

@@ -46,13 +46,32 @@ pub fn Song.recording(self) -> Recording {
   Recording { tiles: Phrase.of(@words).tiles, tune: @tune, timbre: @timbre, tempo: @tempo }
 }
 
+spec fn is_refitted(
+  child: Child,
+  before: Child,
+  old_steps: BeltSteps,
+  new_steps: BeltSteps,
+) -> Bool {
+  was_following = before.is_on_belt and before.planned(old_steps) == before.routine
+  if was_following { child.is_replanned(before, new_steps) } else { child == before }
+}
+
 // A plan may count on gaining or losing a lap. So if the belt changes length, the children who were
 // following one are given it afresh. A routine that was drawn by hand is left alone.
 pub fn Song.rewrite(edit self, words: Words) {
+  claim @words == words
+  claim every kid: Kid {
+    is_refitted(@child(kid), (old self).child(kid), (old self).belt_steps(), @belt_steps())
+  }
+
   old_steps = @belt_steps()
   @words = words
   new_steps = @belt_steps()
-  for edit child in @children {
+  for at, edit child in @children {
+    invariant every done in 0..at {
+      is_refitted(@children[done], (old @children)[done], old_steps, new_steps)
+    }
+
     if child.is_following_wish(old_steps) {
       child.follow_wish(new_steps) catch _ {}
     }
@@ -74,6 +93,18 @@ pub type Change =
 
 // A wish that the planner refuses leaves the routine as it was.
 pub fn Song.change(edit self, kid: Kid, change: Change) {
+  spec before = (old self).child(kid)
+  claim self == Song { ..old self, children: @children }
+  claim every other: Kid { other == kid or @child(other) == (old self).child(other) }
+  claim match change {
+    :speed(beat, speed) =>
+      beat >= @beats or @child(kid).routine.speeds[beat] == speed.clamp(-before.limit, before.limit)
+    :limit(limit) => @child(kid).limit == limit
+    :on_belt(is_on_belt) => @child(kid).is_on_belt == is_on_belt
+    :wish(wish) => wish.meeting >= @beats or @child(kid).wish == wish
+    :follow_wish => @child(kid).is_replanned(before, @belt_steps())
+  }
+
   belt_steps = @belt_steps()
   edit child = @children[Int(kid)]
   match change {
