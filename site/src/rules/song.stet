@@ -40,10 +40,19 @@ pub fn Song.new(words: Words, tune: Tune, beats: RoundLength) -> Song {
 
 pub fn Song.child(self, kid: Kid) -> Child { @children[Int(kid)] }
 
-pub fn Song.belt_steps(self) -> BeltSteps { Phrase.of(@words).tiles.size * steps_per_tile }
+// What's drawn on the belt. The planner's belt and the tape both come from this.
+pub fn Song.printed(self) -> Phrase { Phrase.of(@words) }
+
+pub fn Song.belt_steps(self) -> BeltSteps {
+  claim result == 60 * @printed().tiles.size
+
+  @printed().tiles.size * steps_per_tile
+}
 
 pub fn Song.recording(self) -> Recording {
-  Recording { tiles: Phrase.of(@words).tiles, tune: @tune, timbre: @timbre, tempo: @tempo }
+  claim result.tiles == @printed().tiles
+
+  Recording { tiles: @printed().tiles, tune: @tune, timbre: @timbre, tempo: @tempo }
 }
 
 spec fn is_refitted(

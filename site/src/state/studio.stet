@@ -2,8 +2,6 @@
 import extra/undo
 import ../rules/continuity
 import ../rules/song { Change, Kid, Song }
-import ../rules/speed { steps_per_tile }
-import ../voice/phrase { Phrase }
 import ./keeping
 import ./transport
 
@@ -18,9 +16,8 @@ var gesture: Gesture? = none
 pub var kid = Kid.mia
 pub live chosen = @piece.child(@kid)
 
-live words = @piece.words
-pub live printed = Phrase.of(@words)
-pub live belt_steps = @printed.tiles.size * steps_per_tile
+pub live printed = @piece.printed()
+pub live belt_steps = @piece.belt_steps()
 
 pub fn change(make_change: fn(edit Song), during: Gesture? = none) {
   var changed = @piece

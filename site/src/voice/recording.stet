@@ -39,6 +39,9 @@ pub data Tape { samples: List<F32>, beat_samples: BeatSamples } where samples.si
 pub fn beat_samples(tempo: Tempo) -> BeatSamples { sample_rate * 60 / tempo }
 
 pub fn Recording.tape(self) -> Tape {
+  claim result.samples.size == @tiles.size * result.beat_samples
+  claim result.beat_samples == 60 * sample_rate / @tempo
+
   length = beat_samples(@tempo)
   var samples = List<F32>()
   for i, tile in @tiles {

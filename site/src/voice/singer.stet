@@ -15,6 +15,8 @@ const open_share = 0.62
 
 // A vowel comes out with a root mean square of about 1.
 pub fn sing(syllable: Syllable, pitch: F64, samples: Size) -> List<F64> {
+  claim result.size == samples
+
   poses = timeline(gestures.poses_of(syllable, F64(samples) * sample_seconds), samples)
 
   // Loudness would leap whenever a harmonic met a formant. So both sounds are evened out first,
