@@ -82,3 +82,33 @@ test "a player with no tape yet is silent" {
   player.set_playing(true)
   expect loudness(listen(edit player, 500).0) == 0.0
 }
+
+test "a new routine is heard in place of the old one, and someone who leaves falls silent" {
+  var player = playing([part(60), part(90)])
+  _ = listen(edit player, 4000)
+  player.cast([part(60, is_heard: false), part(120)])
+  left = listen(edit player, 12_000).0[8000..]
+  expect strength(left, 800.0) > 0.1
+  expect strength(left, 400.0) < 0.01 and strength(left, 600.0) < 0.01
+}
+
+test "the mix doesn't snap a drifting child back as a round begins" {
+  // Each round gains 40 samples, which is half a cycle of the tone.
+  drifter = Part { routine: Routine { speeds: List.filled(23, 60) + [61] }, is_heard: true }
+  var player = Player()
+  player.load(tone(2400))
+  player.cast([drifter])
+  player.set_playing(true)
+  (left, _) = listen(edit player, 25 * 2400)
+
+  // This tone changes by at most 0.03 a sample.
+  for i in 1..left.size { expect F64(left[i] - left[i - 1]).abs() < 0.04 }
+}
+
+test "going to another beat while paused makes no sound" {
+  var player = playing([part(60)])
+  player.set_playing(false)
+  _ = listen(edit player, 1000)
+  player.seek(1.0025)
+  expect loudness(listen(edit player, 1000).0) == 0.0
+}
