@@ -2,20 +2,19 @@
 import browser
 import sound
 import worker { Kept }
-import ../playback/player { Part, Player }
+import ../playback/orders { Orders, obey }
+import ../playback/player { Player }
 import ./recorder
 import ./speakers { Speakers }
 import ./studio
-import ./transport { Cue }
-
-// What the player has to be told whenever it changes.
-data Orders { takes: Int, parts: List<Part>, is_playing: Bool, cue: Cue }
+import ./transport
 
 // A browser allows sound only after a click or a key press, so this is made at the first Play.
 var context: AudioContext? = none
 pub var is_unavailable = false
 
-live orders = Orders {
+// What the player has to be told whenever it changes.
+live latest = Orders {
   takes: recorder.takes,
   parts: player.parts_of(studio.piece),
   is_playing: transport.is_playing,
@@ -54,31 +53,23 @@ task perform {
   node.connect(audio.destination)
   var sent = Orders { takes: 0, parts: [], is_playing: false, cue: transport.cue }
   loop {
-    wanted = @orders
+    wanted = @latest
     if wanted != sent { await send(edit kept, wanted, sent) }
     sent = wanted
     if sent.is_playing { await keep_picture_in_time(edit kept, audio, sent) }
-    _ = await race(() => await sleep(250ms), () => await until @orders != sent)
+    _ = await race(() => await sleep(250ms), () => await until @latest != sent)
   }
 }
 
 fn send(edit kept: Kept<Player>, wanted: Orders, sent: Orders) {
   tape = if wanted.takes == sent.takes { none } else { recorder.tape }
-
-  // The sound waits for its first tape, and then starts from the cue so that none of it is missed.
-  is_cued = wanted.cue != sent.cue or sent.takes == 0
-  await kept.run((edit it) => {
-    if tape is some(new_tape) { it.load(new_tape) }
-    if is_cued { it.seek(wanted.cue.beats) }
-    it.cast(wanted.parts)
-    it.set_playing(wanted.is_playing and wanted.takes > 0)
-  })
+  await kept.run((edit it) => obey(edit it, wanted, sent, tape))
 }
 
 // The sound has its own clock, which also runs on while the tab is hidden.
 fn keep_picture_in_time(edit kept: Kept<Player>, audio: AudioContext, sent: Orders) {
   played = await kept.run(it => it.beats())
-  if @orders != sent or sent.takes == 0 or audio.state != :running { return }
+  if @latest != sent or sent.takes == 0 or audio.state != :running { return }
   transport.follow(played - seconds_to_ear(audio) * F64(studio.piece.tempo) / 60.0)
 }
 

@@ -1,4 +1,5 @@
 // The clock that the picture follows.
+import ../playback/orders { Cue }
 import ./studio
 
 pub var is_playing = false
@@ -6,9 +7,6 @@ pub var is_playing = false
 // Beats since everyone stepped on. It goes on counting through later rounds.
 pub var now = 0.0
 
-// Where the clock was last set, for the sound to start from. The count tells apart two cues that
-// are for the same place.
-pub data Cue { count: Int, beats: F64 }
 pub var cue = Cue { count: 0, beats: 0.0 }
 
 pub live is_waiting_to_start = not @is_playing and @now == 0.0
