@@ -3,36 +3,14 @@
 
 Run it from the top of the project. It isn't in test/ because a busy machine would fail it.
 """
-import base64
-import json
 import subprocess
 import sys
 import time
 
 sys.dont_write_bytecode = True
+sys.path.insert(0, "test")
 from chromium import open_site
-
-# This puts an analyser on whatever the page connects to the speakers.
-EAR = """
-const connect = AudioNode.prototype.connect;
-AudioNode.prototype.connect = function (to) {
-  window.ear = new AnalyserNode(this.context, { fftSize: 4096, smoothingTimeConstant: 0 });
-  connect.call(this, ear);
-  return connect.call(this, to);
-};
-window.pitch = () => {
-  const levels = new Float32Array(ear.frequencyBinCount);
-  ear.getFloatFrequencyData(levels);
-  const loudest = Math.max(...levels);
-  return loudest < -80 ? 0 : levels.indexOf(loudest) * ear.context.sampleRate / ear.fftSize;
-};
-"""
-
-
-def child(speeds, is_on_belt):
-    wish = {"harmony": 90, "start": 0, "meeting": 3, "may_reverse": True}
-    return {"routine": {"speeds": speeds}, "limit": 120, "wish": wish, "is_on_belt": is_on_belt}
-
+from listening import EAR, child, click, expect_pitch, open_song, wait_for
 
 # Mia is alone on a belt of chimes at 440 Hz, and a beat lasts 1.2 seconds.
 SONG = {
@@ -42,34 +20,15 @@ SONG = {
 }
 
 
-def wait_for(tab, condition):
-    deadline = time.time() + 15
-    while not tab.run(condition):
-        assert time.time() < deadline, f"gave up waiting for {condition}"
-        time.sleep(0.01)
-
-
-def expect_pitch(tab, hertz, what):
-    heard = tab.run("pitch()")
-    assert abs(heard - hertz) < 10, f"{what}: heard {heard} Hz, and not {hertz}"
-    print(f"{what}: {heard:.0f} Hz")
-
-
 def expect_on_beat(tab, beat, seconds_in, hertz, what):
     wait_for(tab, f"document.querySelector('.clock').textContent.includes('Beat {beat} of')")
     time.sleep(seconds_in)
     expect_pitch(tab, hertz, what)
 
 
-def click(tab, selector):
-    tab.run(f"document.querySelector({json.dumps(selector)}).click()")
-
-
 subprocess.run(["stet", "build"], check=True)
 with open_site("site/tmp/site", EAR) as tab:
-    wait_for(tab, "!!document.querySelector('.play')")
-    code = base64.urlsafe_b64encode(json.dumps(SONG).encode()).decode().rstrip("=")
-    tab.run(f"location.hash = 'song={code}'")
+    open_song(tab, SONG)
     time.sleep(2)
     click(tab, ".play")
     expect_on_beat(tab, 1, 0.7, 440, "walking")

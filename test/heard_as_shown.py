@@ -1,0 +1,116 @@
+#!/usr/bin/env python3
+"""Plays the built page through its real audio thread, and checks that what's heard is what's shown.
+
+The script holds the clock (held_clock.js), so nothing here depends on how fast the machine is.
+"""
+import json
+import os
+import pathlib
+import sys
+
+sys.dont_write_bytecode = True
+from chromium import open_site
+from listening import EAR, child, click, expect_pitch, open_song, wait_for
+
+HELD_CLOCK = pathlib.Path(__file__).with_name("held_clock.js").read_text()
+WAVEFORM = "document.querySelector('.waveform').getAttribute('d')"
+
+# Each tile has its own chime, so a pitch tells both where Mia is and how fast she's going. She
+# covers five tiles in a round of eight beats, and so starts each round somewhere else.
+CHIMES = {"do": 293.7, "ray": 329.6, "me": 392, "fa": 440, "so": 493.9, "la": 587.3, "tea": 659.3,
+          "go": 392}
+SONG = {
+    "words": " ".join(CHIMES), "tune": ["low_d", "low_e", "g", "a", "b", "d", "e"] + ["g"] * 9,
+    "timbre": "chime", "tempo": 50, "is_gran_heard": False, "beats": 8,
+    "children": [child([60, 120, 0, -90, 30, 60, 60, 60], True)] + [child([60] * 8, False)] * 3,
+}
+
+
+def text_of(selector):
+    return f"(document.querySelector('{selector}')?.textContent ?? '')"
+
+
+def catch_up(tab):
+    """Waits until the audio thread has had all that a playing page has to tell it."""
+    wait_for(tab, f"answered >= {tab.run('asked') + 2}")
+
+
+def play(tab, beats, is_hidden=False):
+    catch_up(tab)
+    tempo = int(tab.run("document.querySelector('[type=range]').value"))
+    tab.run(f"pass({beats * 60 / tempo}, {json.dumps(is_hidden)})")
+
+
+def expect(tab, round_and_beat, syllable, speed, what):
+    """The picture may take a while to settle on the sound, which stands still meanwhile."""
+    expect_pitch(tab, CHIMES[syllable] * speed if syllable else 0, what)
+    clock = "Round %d · Beat %d of 8" % round_and_beat
+    wait_for(tab, f"{text_of('.clock')} == '{clock}' && {text_of('.bubble')} == '{syllable}'")
+
+
+def press(tab, label, key):
+    tab.run(f"""document.querySelector('[aria-label="{label}"]')
+      .dispatchEvent(new KeyboardEvent('keydown', {{ key: '{key}', bubbles: true }}))""")
+
+
+def record_with(tab, selector, value):
+    """Sets a field that the tape depends on, and waits for the new tape."""
+    tab.run(f"""window.oldWaveform = {WAVEFORM};
+      window.field = document.querySelector('{selector}');
+      field.value = '{value}';
+      field.dispatchEvent(new Event('input', {{ bubbles: true }}))""")
+    wait_for(tab, f"{WAVEFORM} != oldWaveform")
+
+
+with open_site(os.environ["SITE"], EAR + HELD_CLOCK) as tab:
+    wait_for(tab, f"!!document.querySelector('.waveform') && {WAVEFORM} != ''")
+    tab.run(f"window.oldWaveform = {WAVEFORM}")
+    open_song(tab, SONG)
+    wait_for(tab, f"{WAVEFORM} != oldWaveform")
+
+    click(tab, "[aria-label='Go to beat 2']")
+    click(tab, ".play")
+    wait_for(tab, "!!window.ear")
+    play(tab, 0.3)
+    expect(tab, (1, 2), "ray", 2, "starting from the run")
+    play(tab, 1.45)
+    expect(tab, (1, 3), "", 0, "riding")
+    play(tab, 0.65)
+    expect(tab, (1, 4), "me", 1.5, "running backward")
+    play(tab, 1)
+    expect(tab, (1, 5), "ray", 0.5, "dawdling")
+
+    play(tab, 4.1, is_hidden=True)
+    expect(tab, (2, 1), "la", 1, "in the next round, after the tab was hidden")
+
+    click(tab, "[aria-label='Go to beat 7']")
+    play(tab, 0.4)
+    expect(tab, (2, 7), "do", 1, "after going on to a later beat")
+
+    press(tab, "Beat 2", "ArrowDown")
+    play(tab, 0.3)
+    expect(tab, (1, 2), "ray", 100 / 60, "after slowing a beat that was played")
+
+    press(tab, "Beat 3", "ArrowUp")
+    play(tab, 1)
+    expect(tab, (1, 3), "me", 0.5, "after changing a beat that was still to come")
+
+    record_with(tab, "[type=range]", 60)
+    play(tab, 1.1)
+    expect(tab, (1, 4), "me", 1.5, "after a change of tempo")
+
+    catch_up(tab)
+    asked = tab.run("(document.querySelector('.play').click(), asked)")
+    wait_for(tab, f"answered > {asked}")
+    tab.run("pass(2)")
+    expect_pitch(tab, 0, "paused")
+    click(tab, ".play")
+    play(tab, 0.9)
+    expect(tab, (1, 5), "ray", 0.5, "after the pause")
+
+    # The loop was eight tiles, and is now twelve. Mia starts the second round at 310 steps.
+    record_with(tab, ".words", SONG["words"] + " go go go go")
+    play(tab, 0.4)
+    expect(tab, (1, 1), "do", 1, "on a longer belt")
+    play(tab, 14, is_hidden=True)
+    expect(tab, (2, 7), "go", 1, "past the end of the old belt")

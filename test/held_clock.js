@@ -1,0 +1,47 @@
+// Runs the page's real audio thread on a clock that moves only when the script says so, which a
+// busy machine can't upset. An offline context stands in for the speakers.
+const offline = OfflineAudioContext.prototype;
+
+window.latency = 0;
+window.AudioContext = class extends OfflineAudioContext {
+  constructor({ sampleRate }) {
+    super(2, 120 * sampleRate, sampleRate);
+    window.audio = this;
+  }
+  get state() { return "running"; }
+  get baseLatency() { return 0; }
+  get outputLatency() { return latency; }
+  async resume() {}
+};
+
+// The audio thread answers each message, so these say when it has caught up with the page.
+window.asked = 0;
+window.answered = 0;
+window.AudioWorkletNode = class extends AudioWorkletNode {
+  constructor(...args) {
+    super(...args);
+    const post = this.port.postMessage.bind(this.port);
+    this.port.postMessage = (...message) => { asked += 1; post(...message); };
+    this.port.addEventListener("message", () => { answered += 1; });
+  }
+};
+
+// The picture's frames are stamped by the same clock.
+let frameTime = 0;
+const requestFrame = requestAnimationFrame.bind(window);
+window.requestAnimationFrame = draw => requestFrame(() => draw(frameTime));
+
+// A hidden tab goes on sounding, though no time passes for its picture.
+window.pass = async (seconds, isHidden) => {
+  const steps = Math.ceil(seconds / 0.12), start = audio.currentTime;
+  for (let step = 1; step <= steps; step += 1) {
+    const before = audio.currentTime;
+    const reached = audio.suspend(start + seconds * step / steps);
+    if (before == 0) audio.startRendering(); else offline.resume.call(audio);
+    await reached;
+    if (isHidden) continue;
+    frameTime += (audio.currentTime - before) * 1000;
+    await new Promise(requestFrame);
+  }
+  await new Promise(requestFrame);
+};
