@@ -7,6 +7,7 @@ import ../rules/speed { steps_per_tile }
 import ../voice/recording { BeatSamples, Tape }
 import ./hall { Hall }
 import ./playhead { Playhead, sound_under }
+import ./recasting { first_changed_beat, goes_on_from }
 
 const singer_level = 0.7
 const echo_level = 0.07
@@ -84,9 +85,16 @@ proof fn keeps_the_beat(instant: Size, before: BeatSamples, after: BeatSamples) 
   prove beat * after <= instant * after / before < (beat + 1) * after
 }
 
+// A change to a beat that has begun takes the player back to that beat.
 pub fn Player.cast(edit self, parts: [Part]) {
   claim @parts() == parts and identical(@tape, old @tape) and @is_playing == old @is_playing
-  claim @instant == old @instant and @has_read(@instant)
+  claim goes_on_from(old @parts(), old @instant, parts, @instant, @tape.beat_samples)
+  claim @has_read(@instant)
+
+  before = @singers.map(singer => singer.part)
+  if first_changed_beat(before, parts, @instant / @tape.beat_samples) is some(beat) {
+    @instant = beat * @tape.beat_samples
+  }
 
   @singers.truncate(parts.size)
   for i, part in parts {

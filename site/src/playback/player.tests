@@ -112,3 +112,26 @@ test "going to another beat while paused makes no sound" {
   player.seek(1.0025)
   expect loudness(listen(edit player, 1000).0) == 0.0
 }
+
+fn dancer(speeds: List<Speed>, is_heard: Bool = true) -> Part {
+  Part { routine: Routine { speeds }, is_heard }
+}
+
+test "a change to a beat that the sound has begun takes it back to that beat, and no further" {
+  var player = playing([dancer([60, 60, 60, 60]), dancer([90, 90, 90, 90])])
+  player.seek(2.25)
+  player.cast([dancer([60, 60, 60, 0]), dancer([90, 90, 90, 90])])
+  expect player.beats() == 2.25
+  player.cast([dancer([60, 60, -120, 0]), dancer([90, 90, 90, 90])])
+  expect player.beats() == 2.0
+  player.cast([dancer([60, 0, -120, 0]), dancer([90, 90, 0, 90])])
+  expect player.beats() == 1.0
+}
+
+test "someone who's waiting, joining or leaving doesn't take the sound back" {
+  (was_heard, is_heard) = each((false, false), (false, true), (true, false))
+  var player = playing([part(60, is_heard: was_heard)])
+  player.seek(2.25)
+  player.cast([part(90, is_heard: is_heard)])
+  expect player.beats() == 2.25
+}

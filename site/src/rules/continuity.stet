@@ -46,7 +46,7 @@ pub fn beat_to_replay(before: Song, after: Song, beat: Size) -> Size? {
 }
 
 // The first beat, up to `last`, on which two routines have different speeds.
-fn first_difference(before: Routine, after: Routine, last: Size) -> Size? {
+pub fn first_difference(before: Routine, after: Routine, last: Size) -> Size? {
   claim if result is some(beat) {
     beat <= last and before.speed_on(beat) != after.speed_on(beat)
   }
@@ -59,6 +59,7 @@ fn first_difference(before: Routine, after: Routine, last: Size) -> Size? {
     if beat <= (result else last) { before.steps_by(beat) == after.steps_by(beat) }
   }
 
+  if before == after { return none }
   var beat: Size = 0
   while beat < last and before.speed_on(beat) == after.speed_on(beat) {
     // Routines that have had the same speeds so far have reached the same place.
