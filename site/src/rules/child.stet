@@ -126,8 +126,26 @@ pub fn Child.follow_wish(edit self, belt_steps: BeltSteps) {
   @is_on_belt = true
 }
 
+spec fn Child.can_meet_on(self, meeting: Beat, belt_steps: BeltSteps) -> Bool {
+  require @wish.meeting < meeting < @routine.beats()
+
+  _ = planner.propose(@routine, Request { ..@wish, meeting }, @limit, belt_steps) catch _ {
+    return false
+  }
+
+  true
+}
+
 // The first beat after the wished-for one on which a meeting would work.
 pub fn Child.later_meeting(self, belt_steps: BeltSteps) -> Beat? {
+  claim if result is some(later) {
+    @wish.meeting < later < @routine.beats() and @can_meet_on(later, belt_steps)
+  }
+
+  claim every sooner in @wish.meeting + 1..(result else @routine.beats()) {
+    not @can_meet_on(sooner, belt_steps)
+  }
+
   for meeting in @wish.meeting + 1..@routine.beats() {
     _ = planner.propose(@routine, Request { ..@wish, meeting }, @limit, belt_steps) catch _ {
       continue

@@ -1,11 +1,22 @@
 // How far a child is from Gran, through one round.
+import ./planner { BeltSteps }
 import ./routine { Routine }
 import ./speed { steps_per_tile, walking }
 
 // How a round ends for a child. Beats are counted from 0 in that round, and a lead is in steps.
 pub type Ending = in_step(from_beat: Size) | apart(lead: Int)
 
-pub fn ending_of(moves: Routine, round: Size, belt_steps: Int) -> Ending {
+pub fn ending_of(moves: Routine, round: Size, belt_steps: BeltSteps) -> Ending {
+  spec end = (round + 1) * moves.beats()
+  claim match result {
+    :in_step(from) => from <= moves.beats()
+      and (moves.steps_by(end) - end * 60).floor_mod(belt_steps) == 0
+      and every beat in from..moves.beats() { moves.speeds[beat] == walking }
+    :apart(lead) => lead != 0
+      and 2 * lead.abs() <= belt_steps
+      and (moves.steps_by(end) - end * 60 - lead).floor_mod(belt_steps) == 0
+  }
+
   lead = moves.lead_on((round + 1) * moves.beats(), belt_steps)
   if lead != 0 { return :apart(lead) }
   last_other = moves.speeds.find_last_where(pace => pace != walking) else return :in_step(0)
