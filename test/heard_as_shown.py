@@ -125,3 +125,28 @@ with open_site(os.environ["SITE"], EAR + HELD_CLOCK) as tab:
     tab.run("latency = 0")
     play(tab, 0.4)
     expect(tab, (1, 4), "me", 2, "after changing a beat that only the sound had reached")
+
+    # The picture waits at a cue until its sound is heard, and doesn't go back before it.
+    tab.run("latency = 0.7")
+    click(tab, "[aria-label='Go to beat 6']")
+    catch_up(tab)
+    play(tab, 0.3, is_hidden=True)
+    catch_up(tab)
+    assert tab.run(text_of(".clock")) == "Round 1 · Beat 6 of 8", "the picture didn't wait"
+
+    # A pause is where the picture was, so the sound that was on its way is played again.
+    play(tab, 0.95, is_hidden=True)
+    wait_for(tab, f"{text_of('.bubble')} == 'me'")
+    click(tab, ".play")
+    click(tab, ".play")
+    tab.run("latency = 0")
+    play(tab, 0.3)
+    expect(tab, (1, 6), "me", 1, "after a pause on wireless headphones")
+
+    click(tab, ".settings [role=switch]")
+    play(tab, 1.2)
+    expect_pitch(tab, 0, "with Mia off the belt")
+    click(tab, ".phrase [role=switch]")
+    click(tab, "[aria-label='Go to beat 5']")
+    play(tab, 0.4)
+    expect(tab, (1, 5), "so", 1, "with Gran singing")

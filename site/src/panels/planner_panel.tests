@@ -101,3 +101,17 @@ test "a routine that was changed by hand is left alone when the belt gets longer
   tab.click("Give Theo this routine")
   expect speeds(tab) == "30×8 120×4 60×4"
 }
+
+test "on a belt of any length, the plan that's offered is the one that's taken, and it gains a lap" {
+  tab = open_tab("/")
+  tiles = each(8, 12, 16)
+  tab.type("Phrase on the belt", "la ".repeat(tiles))
+  tab.type("Round", "20 beats")
+  tab.type("Harmony", "an octave up")
+  tab.type("Meet on beat", "{tiles + 1}")
+  expect plan(tab)[0] == "Beats 1–{tiles}: run at 2×: an octave up"
+  tab.click("Give Mia this routine")
+  expect speeds(tab) == "120×{tiles} 60×{20 - tiles}" and tab.count(css(".label")) == tiles
+  tab.click("Go to beat {tiles + 1}")
+  expect tab.attribute(css(".playhead.mia"), "d") == tab.attribute(css(".playhead.gran"), "d")
+}

@@ -111,3 +111,25 @@ test "the cursor starts again in each round, and the ruler stays in that round" 
   expect style_of(tab, css(".grid .cursor"), "left") == "25%"
   expect style_of(tab, css(".chart .cursor"), "left") == "25%"
 }
+
+test "in a later round, every beat has been played, so any change goes back to the first" {
+  tab = open_tab("/")
+  tab.set_frame_rate(5)
+  tab.click("Go to beat 16")
+  tab.click("Play")
+  wait(2s)
+  tab.click("Pause")
+  expect tab.texts(css(".clock")) == ["Round 2 · Beat 2 of 16"]
+  tab.press_in("Beat 9", "down")
+  expect tab.texts(css(".clock")) == ["Round 1 · Beat 9 of 16"]
+}
+
+test "undoing or redoing a change to a played beat goes back to it too" {
+  tab = open_tab("/")
+  tab.press_in("Beat 3", "down")
+  for button in ["Undo", "Redo"] {
+    tab.click("Go to beat 7")
+    tab.click(button)
+    expect tab.texts(css(".clock")) == ["Round 1 · Beat 3 of 16"]
+  }
+}

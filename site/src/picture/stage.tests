@@ -1,5 +1,5 @@
 import test_tabs { BrowserTab, css, open_tab, wait }
-import ../helpers { UnopenedSpeakers }
+import ../helpers { UnopenedSpeakers, choose, speeds }
 import ../state/speakers { Speakers }
 
 with test_tabs, Speakers = UnopenedSpeakers {}
@@ -90,4 +90,22 @@ test "the meeting comes again in the next round, but not for a child who has dri
   tab.click("Go to beat 13")
   expect tab.texts(css(".clock")) == ["Round 2 · Beat 13 of 16"]
   expect tab.texts(css(".doing"))[..3] == ["same pitch", "in step with Gran", "in step with Gran"]
+}
+
+test "a child who loses a tile each round is seen to be lapped in the eighth" {
+  tab = open_tab("/")
+  tab.set_frame_rate(5)
+  tab.type("Tempo", "120")
+  tab.type("Round", "8 beats")
+  choose(tab, "Pip")
+  for _ in 0..4 { tab.press_in("Beat 1", "down") }
+  expect speeds(tab) == "0×1 60×7"
+  tab.click("Play")
+
+  // These are the middles of the seventh, eighth and ninth rounds, which last four seconds each.
+  wait(22s)
+  for doing in ["same pitch", "in step with Gran", "same pitch"] {
+    wait(4s)
+    expect tab.texts(css(".doing"))[3] == doing
+  }
 }

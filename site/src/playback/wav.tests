@@ -46,3 +46,13 @@ test "a walk, a run, a ride and a run backward are heard as the rules say" {
   expect loudness(sound[2 * beat + 12_000..3 * beat]) < 0.001
   expect loudness(sound[..beat]) > 0.05
 }
+
+test "the file's second round goes on from where its first ended" {
+  // Mia covers a tile and a half in a round, so she starts the second halfway through a higher
+  // note.
+  var piece = solo()
+  piece.tune[1] = :e
+  sound = left_channel(wav_of(piece))
+  pitches = [0, 4].map(at => strongest(sound[at * beat + 2000..at * beat + 6000], 150, 500, 10))
+  expect pitches == [220, 330]
+}

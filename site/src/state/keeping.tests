@@ -67,3 +67,10 @@ test "two tabs each keep the song that they're working on, and the last change i
   expect first.value(field) == "One"
   expect open_tab("/").value(field) == "Two"
 }
+
+test "a shared song starts from the top" {
+  tab = friend_with_a_song()
+  tab.click("Go to beat 7")
+  tab.visit(shared_address())
+  expect tab.value(field) == "Olé" and tab.texts(css(".clock")) == ["Round 1 · Beat 1 of 16"]
+}
