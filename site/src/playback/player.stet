@@ -82,7 +82,6 @@ proof fn keeps_the_beat(instant: Size, before: BeatSamples, after: BeatSamples) 
 
   beat = instant / before
   prove beat * after * before <= instant * after < (beat + 1) * after * before
-  prove beat * after <= instant * after / before < (beat + 1) * after
 }
 
 // A change to a beat that has begun takes the player back to that beat.

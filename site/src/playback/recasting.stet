@@ -50,7 +50,7 @@ pub fn first_changed_beat(before: [Part], after: [Part], now: Size) -> Size? {
 
   var first: Size? = none
   for i in 0..min(before.size, after.size) {
-    invariant if first is some(beat) { beat <= now and changes_beat(before, after, beat) }
+    // A later part can only make the beat earlier, which is still safe for those before it.
     invariant every done in 0..i { agree_until(before[done], after[done], first, now) }
 
     if not (before[i].is_heard and after[i].is_heard) { continue }

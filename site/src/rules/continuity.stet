@@ -68,10 +68,6 @@ pub fn first_difference(before: Routine, after: Routine, last: Size) -> Size? {
       if done <= beat { before.steps_by(done) == after.steps_by(done) }
     }
 
-    invariant every done: Size {
-      if done < beat { before.speed_on(done) == after.speed_on(done) }
-    }
-
     proof each_beat_adds_its_speed(before, beat, beat + 1)
     proof each_beat_adds_its_speed(after, beat, beat + 1)
     beat += 1

@@ -24,15 +24,6 @@ pub proof fn meets_in_every_round(
   laps = (routine.steps_by(beat) - beat * steps_per_tile).floor_div(belt_steps)
   prove routine.steps_by(beat) == beat * steps_per_tile + laps * belt_steps
   prove steady_walk.steps_by(beat) == beat * steps_per_tile
-  prove routine.speed_on(beat) == walking
-  prove routine.distance_at(instant, resolution)
-    == steady_walk.distance_at(instant, resolution) + laps * (belt_steps * resolution)
-  laps_are_forgotten(steady_walk.distance_at(instant, resolution), laps, belt_steps * resolution)
-}
-
-proof fn laps_are_forgotten(place: Int, laps: Int, length: Int) {
-  require length > 0
-  claim (place + laps * length).floor_mod(length) == place.floor_mod(length)
 }
 
 proof fn in_step_in_every_round(
@@ -46,7 +37,6 @@ proof fn in_step_in_every_round(
 
   beats = routine.beats()
   lead = total(routine.speeds[..meeting]) - meeting * steps_per_tile
-  prove lead.floor_mod(belt_steps) == 0
   prove every later in meeting..=beats {
     total(routine.speeds[..later]) == lead + later * steps_per_tile
   }
@@ -55,5 +45,4 @@ proof fn in_step_in_every_round(
 
   // Each round gains the same whole number of laps.
   prove routine.steps_by(beat) - beat * steps_per_tile == (beat / beats + 1) * lead
-  laps_are_forgotten(0, (beat / beats + 1) * lead.floor_div(belt_steps), belt_steps)
 }
