@@ -1,4 +1,4 @@
-// What the page tests share. slow/listen.py is the test that uses real speakers.
+// What the page tests share. test/heard_as_shown.py is the test that runs the audio thread.
 import test_tabs { BrowserTab, css }
 import ./state/speakers { Speakers }
 
