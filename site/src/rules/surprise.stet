@@ -4,7 +4,7 @@ import ../voice/phrase { max_tiles }
 import ../voice/recording { Note }
 import ./planner { Beat, Request }
 import ./song { Kid, Song, Tune }
-import ./speed { Gait, riding }
+import ./speed { Gait, riding, walking }
 
 // These stay close to the pentatonic scale, and so sound well together.
 const harmonies = [
@@ -37,6 +37,12 @@ pub fn surprise(edit piece: Song, seed: u64) {
     for beat in 0..start { piece.change(kid, :speed(Size(beat), riding)) }
     piece.change(kid, :wish(Request { harmony: harmony.speed, start, meeting, may_reverse: true }))
     piece.change(kid, :follow_wish)
+
+    // A child who's too slow to get back from that walks with Gran, which can always be done.
+    if not piece.child(kid).is_following_wish(piece.belt_steps()) {
+      piece.change(kid, :wish(Request { harmony: walking, start: 0, meeting, may_reverse: true }))
+      piece.change(kid, :follow_wish)
+    }
   }
 }
 

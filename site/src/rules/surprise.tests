@@ -10,3 +10,17 @@ test "a surprise keeps the phrase, and brings four different harmonies back to G
     expect child.is_on_belt and child.routine.lead_on(14, 480) == 0
   }
 }
+
+test "everyone meets Gran after a surprise, whatever their limit, the belt and the round" {
+  (tiles, beats) = (each(8, 12, 16), each(2, 8, 24))
+  var piece = Song("la ".repeat(tiles), List.filled(16, Note.g), beats)
+  limit = each(60, 75, 120)
+  for kid in Kid.all { piece.change(kid, :limit(limit)) }
+  surprise(edit piece, each(1, 2))
+  meeting = Size(beats * 7 / 8)
+  for kid in Kid.all {
+    child = piece.child(kid)
+    expect child.is_on_belt and child.routine.lead_on(meeting, 60 * tiles) == 0
+    expect child.routine.speeds[meeting..].all(pace => pace == 60)
+  }
+}
