@@ -115,3 +115,12 @@ test "on a belt of any length, the plan that's offered is the one that's taken, 
   tab.click("Go to beat {tiles + 1}")
   expect tab.attribute(css(".playhead.mia"), "d") == tab.attribute(css(".playhead.gran"), "d")
 }
+
+test "looking at another harmony doesn't cost a child their plan when the belt gets longer" {
+  tab = open_tab("/")
+  choose(tab, "Theo")
+  tab.type("Harmony", "a fifth up")
+  tab.type("Phrase on the belt", "la ".repeat(16))
+  expect speeds(tab) == "30×8 120×4 60×4" and tab.has_text(css(".ending"), "from beat 13")
+  expect tab.value("Harmony") == "90" and tab.is_enabled("Give Theo this routine")
+}
