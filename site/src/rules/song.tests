@@ -1,4 +1,5 @@
 import ./scenes { Scene }
+import ./speed { Gait }
 
 // Walks beside Gran a beat at a time, and lists the beats that begin with the two together.
 fn beats_in_step(moves: Routine, tiles: Int, rounds: Int) -> List<Int> {
@@ -35,10 +36,78 @@ test "a plan that needs a lap is kept as it was if the belt grows too long for i
   expect piece.child(:mia) == before and not before.is_following_wish(piece.belt_steps())
 }
 
+test "a plan that one belt has no room for is taken up again on the next" {
+  var piece = Song("la ".repeat(12), List.filled(16, Note.g), 8)
+  piece.change(:mia, :limit(60))
+  piece.change(:mia, :wish(Request { harmony: -60, start: 0, meeting: 6, may_reverse: true }))
+  piece.change(:mia, :follow_wish)
+  piece.rewrite("la ".repeat(16))
+  expect beats_in_step(piece.child(:mia).routine, 16, 1) == []
+  piece.rewrite("la ".repeat(8))
+  expect piece.child(:mia).routine.speeds == [-60, -60, -60, -60, 60, 60, 60, 60]
+}
+
 test "a child who's off the belt isn't put on it by a new phrase" {
   var piece = Scene.announcement.song()
   piece.change(:theo, :on_belt(false))
   before = piece.child(:theo)
   piece.rewrite("la ".repeat(16))
   expect piece.child(:theo) == before
+}
+
+type Belt = short | middling | long
+type Meeting = Int where 1 <= it <= 11
+
+fn Belt.tiles(self) -> Int { 8 + 4 * Int(self) }
+
+// All that can be done to a song without touching a child's beats.
+type Aside =
+  | look_at(harmony: Gait, meeting: Meeting, may_reverse: Bool)
+  | raise_limit
+  | on_belt(Bool)
+  | lengthen_round
+  | write(Belt)
+
+fn Aside.apply(self, edit piece: Song) {
+  match self {
+    :look_at(harmony, meeting, may_reverse) =>
+      piece.change(:mia, :wish(Request { harmony: harmony.speed, start: 0, meeting, may_reverse }))
+    :raise_limit => piece.change(:mia, :limit(120))
+    :on_belt(is_on_belt) => piece.change(:mia, :on_belt(is_on_belt))
+    :lengthen_round => piece.resize(16)
+    :write(belt) => piece.rewrite("la ".repeat(belt.tiles()))
+  }
+}
+
+// Gives Mia this plan on a new song, unless it can't be done.
+fn planned_song(request: Request, limit: Limit, belt: Belt) -> Song? {
+  var piece = Song("la ".repeat(belt.tiles()), List.filled(16, Note.g), 12)
+  piece.change(:mia, :limit(limit))
+  piece.change(:mia, :wish(request))
+  piece.change(:mia, :follow_wish)
+  if piece.child(:mia).is_on_belt { piece } else { none }
+}
+
+test "whatever else is done, a plan meets Gran on each belt that has room for it" (
+  first: Belt,
+  harmony: Gait,
+  meeting: Meeting,
+  may_reverse: Bool,
+  asides: List<Aside>,
+) {
+  set_time_limit(120s)
+  request = Request { harmony: harmony.speed, start: 0, meeting, may_reverse }
+  var piece = planned_song(request, 90, first) else return
+  var belt = first
+  for aside in asides {
+    aside.apply(edit piece)
+    :write(next) = aside else continue
+    mia = piece.child(:mia)
+    if next != belt and planned_song(request, mia.limit, next) is not none {
+      expect beats_in_step(mia.routine, next.tiles(), 1).has(meeting)
+      expect mia.routine.speeds[0] == harmony.speed
+    }
+
+    belt = next
+  }
 }
