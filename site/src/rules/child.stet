@@ -12,10 +12,13 @@ pub type Child {
   pub readonly limit: Limit,
   // What was last asked of the planner, which the routine may or may not follow.
   pub readonly wish: Request,
+  // The wish that was taken up, for as long as nothing else has changed the beats that it gave.
+  pub readonly plan: Request? = none,
   pub readonly is_on_belt: Bool,
 }
   claim every speed in @routine.speeds { -@limit <= speed <= @limit }
   claim @wish.meeting < @routine.speeds.size
+  claim if @plan is some(plan) { plan.meeting < @routine.speeds.size }
 
 pub Child is Json
 
@@ -43,6 +46,11 @@ pub fn Child.set_on_belt(edit self, is_on_belt: Bool) {
   @is_on_belt = is_on_belt
 }
 
+// A plan lasts just as long as the routine is left alone.
+pub spec fn Child.keeps_plan_with_routine(self, before: Child) -> Bool {
+  @plan == if @routine == before.routine { before.plan } else { none }
+}
+
 // Too fast a speed becomes the child's top speed. A beat past the end of the round is ignored.
 pub fn Child.set_speed(edit self, beat: Size, speed: Speed) {
   claim @routine.beats() == old @routine.beats() and @limit == old @limit and @wish == old @wish
@@ -50,7 +58,10 @@ pub fn Child.set_speed(edit self, beat: Size, speed: Speed) {
     now == if at == beat { speed.clamp(-@limit, @limit) } else { (old @routine).speeds[at] }
   }
 
+  claim @keeps_plan_with_routine(old self)
+
   if beat >= @routine.beats() { return }
+  if @routine.speeds[beat] != within(speed, @limit) { @plan = none }
   @routine.speeds[beat] = within(speed, @limit)
   @is_on_belt = true
 }
@@ -60,16 +71,21 @@ pub fn Child.set_limit(edit self, limit: Limit) {
   claim @routine.beats() == old @routine.beats() and @limit == limit
   claim @wish == old @wish and @is_on_belt == old @is_on_belt
   claim every at, now in @routine.speeds { now == (old @routine).speeds[at].clamp(-limit, limit) }
+  claim @keeps_plan_with_routine(old self)
 
-  @routine = Routine { speeds: @routine.speeds.map(speed => within(speed, limit)) }
+  slowed = Routine { speeds: @routine.speeds.map(speed => within(speed, limit)) }
+  if slowed != @routine { @plan = none }
+  @routine = slowed
   @limit = limit
 }
 
-// A longer round is filled out with walking.
+// A longer round is filled out with walking. One that ends before a plan's meeting ends the plan.
 pub fn Child.resize(edit self, beats: RoundLength) {
   claim @routine.beats() == beats and @limit == old @limit and @is_on_belt == old @is_on_belt
   claim every at, now in @routine.speeds { now == ((old @routine).speeds.get(at) else walking) }
+  claim @plan == if old @plan is some(plan) and plan.meeting < beats { some(plan) } else { none }
 
+  if @plan is some(plan) and plan.meeting >= beats { @plan = none }
   var speeds = copy @routine.speeds
   speeds.truncate(beats)
   speeds.grow_by(beats - speeds.size, walking)
@@ -105,15 +121,16 @@ pub spec fn Child.is_replanned(self, before: Child, belt_steps: BeltSteps) -> Bo
     and @is_on_belt
     and @limit == before.limit
     and @wish == before.wish
+    and @plan == before.wish
     and planner.meets_on(@routine, @wish.meeting, belt_steps)
 }
 
 // The routine is the one that the planner would propose.
 pub fn Child.is_following_wish(self, belt_steps: BeltSteps) -> Bool {
-  claim result == (@is_on_belt and @planned(belt_steps) == @routine)
+  claim result == (@planned(belt_steps) == @routine)
 
   proposal = @proposal(belt_steps) catch _ { return false }
-  @is_on_belt and proposal.routine == @routine
+  proposal.routine == @routine
 }
 
 // Takes up the proposed routine, or fails as the planner does.
@@ -123,7 +140,37 @@ pub fn Child.follow_wish(edit self, belt_steps: BeltSteps) {
   claim @is_replanned(old self, belt_steps)
 
   @routine = @proposal(belt_steps).routine
+  @plan = @wish
   @is_on_belt = true
+}
+
+// This child has the routine that the plan of `before` calls for on the new belt, and so meets
+// Gran. If there's no plan, or no room for it, the routine is as it was.
+pub spec fn Child.is_refitted(
+  self,
+  before: Child,
+  old_steps: BeltSteps,
+  new_steps: BeltSteps,
+) -> Bool {
+  if before.plan is none and before.planned(old_steps) != before.routine { return self == before }
+  plan = before.plan else before.wish
+  proposal = planner.propose(before.routine, plan, before.limit, new_steps) catch _ {
+    return self == Child { ..before, plan }
+  }
+
+  self == Child { ..before, plan, routine: proposal.routine }
+    and planner.meets_on(@routine, plan.meeting, new_steps)
+}
+
+// Works the child's plan out again for a belt of another length.
+pub fn Child.refit(edit self, old_steps: BeltSteps, new_steps: BeltSteps) {
+  claim @is_refitted(old self, old_steps, new_steps)
+
+  // The page calls a routine that matches the proposal a plan, however it was made.
+  if @plan is none and @is_following_wish(old_steps) { @plan = @wish }
+  plan = @plan else return
+  proposal = planner.propose(@routine, plan, @limit, new_steps) catch _ { return }
+  @routine = proposal.routine
 }
 
 spec fn Child.can_meet_on(self, meeting: Beat, belt_steps: BeltSteps) -> Bool {

@@ -55,35 +55,28 @@ pub fn Song.recording(self) -> Recording {
   Recording { tiles: @printed().tiles, tune: @tune, timbre: @timbre, tempo: @tempo }
 }
 
-spec fn is_refitted(
-  child: Child,
-  before: Child,
-  old_steps: BeltSteps,
-  new_steps: BeltSteps,
-) -> Bool {
-  was_following = before.is_on_belt and before.planned(old_steps) == before.routine
-  if was_following { child.is_replanned(before, new_steps) } else { child == before }
-}
-
-// A plan may count on gaining or losing a lap. So if the belt changes length, the children who were
-// following one are given it afresh. A routine that was drawn by hand is left alone.
+// A plan may count on gaining or losing a lap. So if the belt changes length, the children who have
+// one are given it afresh. A routine that was drawn by hand is left alone.
 pub fn Song.rewrite(edit self, words: Words) {
-  claim @words == words
+  claim self == Song { ..old self, words, children: @children }
   claim every kid: Kid {
-    is_refitted(@child(kid), (old self).child(kid), (old self).belt_steps(), @belt_steps())
+    if @belt_steps() == (old self).belt_steps() {
+      @child(kid) == (old self).child(kid)
+    } else {
+      @child(kid).is_refitted((old self).child(kid), (old self).belt_steps(), @belt_steps())
+    }
   }
 
   old_steps = @belt_steps()
   @words = words
   new_steps = @belt_steps()
+  if new_steps == old_steps { return }
   for at, edit child in @children {
     invariant every done in 0..at {
-      is_refitted(@children[done], (old @children)[done], old_steps, new_steps)
+      @children[done].is_refitted((old @children)[done], old_steps, new_steps)
     }
 
-    if child.is_following_wish(old_steps) {
-      child.follow_wish(new_steps) catch _ {}
-    }
+    child.refit(old_steps, new_steps)
   }
 }
 
@@ -113,6 +106,8 @@ pub fn Song.change(edit self, kid: Kid, change: Change) {
     :wish(wish) => wish.meeting >= @beats or @child(kid).wish == wish
     :follow_wish => @child(kid).is_replanned(before, @belt_steps())
   }
+
+  claim change is :follow_wish or @child(kid).keeps_plan_with_routine(before)
 
   belt_steps = @belt_steps()
   edit child = @children[Int(kid)]

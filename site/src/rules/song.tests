@@ -47,12 +47,37 @@ test "a plan that one belt has no room for is taken up again on the next" {
   expect piece.child(:mia).routine.speeds == [-60, -60, -60, -60, 60, 60, 60, 60]
 }
 
-test "a child who's off the belt isn't put on it by a new phrase" {
+test "a child who's off the belt keeps their plan, but isn't put on it by a new phrase" {
   var piece = Scene.announcement.song()
   piece.change(:theo, :on_belt(false))
-  before = piece.child(:theo)
   piece.rewrite("la ".repeat(16))
-  expect piece.child(:theo) == before
+  var on_belt = Scene.announcement.song()
+  on_belt.rewrite("la ".repeat(16))
+  on_belt.change(:theo, :on_belt(false))
+  expect piece == on_belt and beats_in_step(piece.child(:theo).routine, 16, 1) == [12, 13, 14, 15]
+}
+
+test "a plan whose beats were drawn over, slowed or cut short isn't given afresh" {
+  var piece = Scene.announcement.song()
+  piece.change(:theo, :speed(0, 45))
+  piece.change(:juno, :limit(90))
+  before = [piece.child(:theo), piece.child(:juno)]
+  piece.rewrite("la ".repeat(16))
+  expect [piece.child(:theo), piece.child(:juno)] == before
+
+  piece.resize(8)
+  piece.resize(16)
+  shortened = piece.child(:mia)
+  piece.rewrite("la ".repeat(8))
+  expect piece.child(:mia) == shortened
+}
+
+test "a song that was saved without its plans still has them worked out for a new belt" {
+  saved = json.encode(Scene.announcement.song()).replace(`"plan":`, `"unknown":`)
+  var piece = json.decode<Song>(saved)
+  expect piece.child(:theo).plan is none
+  piece.rewrite("la ".repeat(16))
+  expect beats_in_step(piece.child(:theo).routine, 16, 1) == [12, 13, 14, 15]
 }
 
 type Belt = short | middling | long
