@@ -1,4 +1,4 @@
-import test_tabs { BrowserTab, css, open_blank_tab, open_tab }
+import test_tabs { BrowserTab, css, open_blank_tab, open_tab, role }
 import ../helpers { UnopenedSpeakers, belt_print, speeds }
 import ./speakers { Speakers }
 
@@ -18,6 +18,21 @@ fn friend_with_a_song() -> BrowserTab {
   tab = open_tab("/", browser: "friend")
   tab.type(field, "Mine")
   tab
+}
+
+// Whether someone who comes back later finds this song, on the belt or in the menu.
+fn can_get_back(words: Str, browser: Str) -> Bool {
+  tab = open_tab("/", browser: browser)
+  if tab.value(field) != words {
+    tab.click("Scenes")
+    if tab.texts(role(:menuitem)).first_where(it => it.ends_with(words)) is some(item) {
+      tab.click(role(:menuitem, item))
+    }
+  }
+
+  is_back = tab.value(field) == words
+  tab.close()
+  is_back
 }
 
 test "the song is still there after a reload" {
@@ -73,4 +88,27 @@ test "a shared song starts from the top" {
   tab.click("Go to beat 7")
   tab.visit(shared_address())
   expect tab.value(field) == "Olé" and tab.texts(css(".clock")) == ["Round 1 · Beat 1 of 16"]
+}
+
+test "listening to a scene doesn't cost someone their own song" {
+  tab = friend_with_a_song()
+  tab.click("Scenes")
+  tab.click("One big chord")
+  tab.close()
+  expect can_get_back("Mine", "friend")
+}
+
+test "slowing down a shared song doesn't cost a friend their own" {
+  friend_with_a_song().close()
+  tab = open_tab(shared_address(), browser: "friend")
+  tab.type("Tempo", "60")
+  tab.close()
+  expect can_get_back("Mine", "friend")
+}
+
+test "a change in a tab that was left open doesn't erase what was made in another" {
+  forgotten = open_tab("/", browser: "friend")
+  friend_with_a_song().close()
+  forgotten.click("Gran sings")
+  expect can_get_back("Mine", "friend")
 }
