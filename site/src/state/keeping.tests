@@ -20,6 +20,11 @@ fn friend_with_a_song() -> BrowserTab {
   tab
 }
 
+fn open_scene(tab: BrowserTab, title: Str) {
+  tab.click("Scenes")
+  tab.click(title)
+}
+
 // Whether someone who comes back later finds this song, on the belt or in the menu.
 fn can_get_back(words: Str, browser: Str) -> Bool {
   tab = open_tab("/", browser: browser)
@@ -92,8 +97,7 @@ test "a shared song starts from the top" {
 
 test "listening to a scene doesn't cost someone their own song" {
   tab = friend_with_a_song()
-  tab.click("Scenes")
-  tab.click("One big chord")
+  open_scene(tab, "One big chord")
   tab.close()
   expect can_get_back("Mine", "friend")
 }
@@ -111,4 +115,39 @@ test "a change in a tab that was left open doesn't erase what was made in anothe
   friend_with_a_song().close()
   forgotten.click("Gran sings")
   expect can_get_back("Mine", "friend")
+}
+
+type Step = write | mute_gran | scene | surprise | link | undo | undo_and_redo | reload | other_tab
+type Steps = List<Step> where it.size <= 8
+
+test "a song is lost only by writing over it or undoing it" (steps: Steps) {
+  set_time_limit(120s)
+  link = "/#song=" + codec.base64_url(json.encode(Scene.mischief.song()))
+  var tabs = [open_tab("/", browser: "friend"), friend_with_a_song()]
+  var made: List<Text> = ["Mine"]
+  for number, step in steps {
+    tab = tabs[1]
+    shown = tab.value(field)
+    if step is :write | :undo { made.retain(words => words != shown) }
+    match step {
+      :write => {
+        tab.type(field, "Song {number}")
+        made.push("Song {number}")
+      }
+      :mute_gran => tab.click("Gran sings")
+      :scene => open_scene(tab, "Just Gran")
+      :surprise => tab.click("Surprise me")
+      :link => tab.visit(link)
+      :undo => if tab.is_enabled("Undo") { tab.click("Undo") }
+      :undo_and_redo => if tab.is_enabled("Undo") {
+        tab.click("Undo")
+        tab.click("Redo")
+      }
+      :reload => tab.reload()
+      :other_tab => tabs.reverse()
+    }
+  }
+
+  for tab in tabs { tab.close() }
+  for words in made { expect can_get_back(words, "friend") }
 }
