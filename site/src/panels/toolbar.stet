@@ -5,20 +5,27 @@ import worker
 import widgets/menus
 import ../playback/wav
 import ../rules/scenes { Scene }
+import ../rules/song { Song }
 import ../rules/surprise
 import ../state/keeping
 import ../state/studio
 import ../state/transport
 
-fn open_scene(scene: Scene) {
-  studio.change(it => it = scene.song())
-  transport.seek(0.0)
-}
+var last_surprise: Song? = none
 
 fn surprise_me() {
-  seed = u64(Random.below(1 << 32))
-  studio.change(it => surprise.surprise(edit it, seed))
-  transport.seek(0.0)
+  var made = studio.piece
+  surprise.surprise(edit made, u64(Random.below(1 << 32)))
+
+  // One surprise just takes the place of another, or a run of them would bury the earlier songs.
+  if studio.piece == @last_surprise {
+    studio.change(it => it = copy made)
+    transport.seek(0.0)
+  } else {
+    studio.open(made)
+  }
+
+  @last_surprise = made
 }
 
 action download() {
@@ -29,13 +36,27 @@ action download() {
   Files.download(File([Uint8Array(bytes)], "walkway.wav", type: "audio/wav"))
 }
 
+// They're numbered, since several may have the same phrase.
+view EarlierSongs() {
+  if keeping.earlier_songs.is_empty() { return }
+  <div role="group" aria-label="Your earlier songs">
+    <p class="heading" aria-hidden="true">"Your earlier songs"</p>
+    for at, earlier in reverse keeping.earlier_songs key at {
+      <menus.MenuItem on.click={studio.open(earlier)}>
+        <span class="title">"{at + 1}. {earlier.words}"</span>
+      </menus.MenuItem>
+    }
+  </div>
+}
+
 pub view Toolbar() {
   <div class="row toolbar">
     <menus.Menu>
       view label() { <Icon name={icons.clapperboard}/>"Scenes" }
       for scene in Scene.all {
-        <menus.MenuItem on.click={open_scene(scene)}>{scene.title}</menus.MenuItem>
+        <menus.MenuItem on.click={studio.open(scene.song())}>{scene.title}</menus.MenuItem>
       }
+      <EarlierSongs/>
     </menus.Menu>
     <button on.click={surprise_me()}><Icon name={icons.dices}/>"Surprise me"</button>
     <button

@@ -6,18 +6,32 @@ import router
 import storage
 import widgets/toasts
 import ../rules/scenes { Scene }
+import ../rules/shelf { Shelf }
 import ../rules/song { Song }
 import ./studio
 
 const link_prefix = "song="
 
 live saved = storage.slot("song", Scene.announcement.song())
+live shelved = storage.slot("shelf", Shelf())
+
+pub live earlier_songs = @shelved.value.songs
 
 pub fn last_song() -> Song { @saved.value }
 
-// Once a shared song has been changed it's this person's own, so a reload mustn't open the link.
-pub fn keep(piece: Song) {
+// A song is saved over only by a change to that same song. Any other is shelved first, such as one
+// that another tab has saved, or the one from before a scene or a link.
+pub fn keep(piece: Song, changed_from: Song?) {
+  @saved.read_again()
+  replaced = @saved.value
+  if replaced != changed_from {
+    @shelved.change(it => it.put(replaced))
+    if @shelved.has_failed { return }
+  }
+
   @saved.set(piece)
+
+  // Once a shared song has been changed it's this person's own, so a reload mustn't open the link.
   if not router.fragment().is_empty() { router.replace("#") }
 }
 

@@ -1,3 +1,4 @@
+import random { Rng }
 import test_tabs { BrowserTab, css, open_blank_tab, open_tab, role }
 import ../helpers { UnopenedSpeakers, belt_print, speeds }
 import ./speakers { Speakers }
@@ -110,6 +111,15 @@ test "slowing down a shared song doesn't cost a friend their own" {
   expect can_get_back("Mine", "friend")
 }
 
+test "nor does going back to a shared song by Redo" {
+  tab = friend_with_a_song()
+  tab.visit(shared_address())
+  tab.click("Undo")
+  tab.click("Redo")
+  tab.close()
+  expect can_get_back("Mine", "friend")
+}
+
 test "a change in a tab that was left open doesn't erase what was made in another" {
   forgotten = open_tab("/", browser: "friend")
   friend_with_a_song().close()
@@ -118,10 +128,18 @@ test "a change in a tab that was left open doesn't erase what was made in anothe
 }
 
 type Step = write | mute_gran | scene | surprise | link | undo | undo_and_redo | reload | other_tab
-type Steps = List<Step> where it.size <= 8
 
-test "a song is lost only by writing over it or undoing it" (steps: Steps) {
+// Each step once, in any order. Loading a page is slow, so there are a few long runs of these.
+fn shuffled_steps(edit rng: Rng) -> List<Step> {
+  var steps: List<Step> = Step.all
+  rng.shuffle(edit steps)
+  steps
+}
+
+test "a song is lost only by writing over it or undoing it" {
   set_time_limit(120s)
+  var rng = random.new(u64(each(0..10)))
+  steps = shuffled_steps(edit rng) + shuffled_steps(edit rng) + shuffled_steps(edit rng)
   link = "/#song=" + codec.base64_url(json.encode(Scene.mischief.song()))
   var tabs = [open_tab("/", browser: "friend"), friend_with_a_song()]
   var made: List<Text> = ["Mine"]
@@ -150,4 +168,54 @@ test "a song is lost only by writing over it or undoing it" (steps: Steps) {
 
   for tab in tabs { tab.close() }
   for words in made { expect can_get_back(words, "friend") }
+}
+
+fn songs_in_menu(tab: BrowserTab) -> List<Text> {
+  tab.click("Scenes")
+  listed = tab.texts(role(:menuitem))[Scene.all.size..].map(item => Text(item))
+  tab.press("escape")
+  listed
+}
+
+test "the earlier songs are listed newest first, and a song's own edits aren't among them" {
+  tab = friend_with_a_song()
+  tab.press_in("Beat 1", "up")
+  tab.click("Undo")
+  expect songs_in_menu(tab) == []
+  open_scene(tab, "One big chord")
+  open_scene(tab, "Just Gran")
+  tab.type(field, "Another")
+  open_scene(tab, "1. Mine")
+  expect tab.value(field) == "Mine" and songs_in_menu(tab) == ["2. Another", "1. Mine"]
+}
+
+test "a run of surprises sets aside only the routines that were there before it" {
+  tab = friend_with_a_song()
+  tab.press_in("Beat 1", "up")
+  for _ in 0..3 { tab.click("Surprise me") }
+  tab.reload()
+  expect songs_in_menu(tab) == ["1. Mine"]
+  open_scene(tab, "1. Mine")
+  expect speeds(tab) == "100×1 90×7 0×4 60×4"
+}
+
+test "a song that can't be set aside stays saved until it can" {
+  tab = friend_with_a_song()
+  tab.set_storage_full(true)
+  open_scene(tab, "Just Gran")
+  tab.click("Gran sings")
+  expect (tab.stored(:local, "song") else "").contains("Mine")
+  tab.set_storage_full(false)
+  tab.type(field, "Next")
+  tab.reload()
+  expect tab.value(field) == "Next" and songs_in_menu(tab) == ["1. Mine"]
+}
+
+test "a song is set aside even by a tab that was asleep when it was saved" {
+  tab = open_tab("/", browser: "friend")
+  var unheard = Scene.empty.song()
+  unheard.rewrite("Mine")
+  tab.store(:local, "song", json.encode(unheard), is_heard: false)
+  tab.click("Gran sings")
+  expect songs_in_menu(tab) == ["1. Mine"]
 }

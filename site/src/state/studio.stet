@@ -64,9 +64,16 @@ pub fn visit(take shared: Song) {
   transport.seek(0.0)
 }
 
+// Moves on to another song, from the top.
+pub fn open(take other: Song) {
+  visit(other)
+  keeping.keep(@piece, none)
+  transport.seek(0.0)
+}
+
 fn show(take changed: Song) {
   replay = continuity.beat_to_replay(@piece, changed, transport.beat)
+  keeping.keep(changed, @piece)
   @piece = changed
-  keeping.keep(@piece)
   if replay is some(beat) { transport.seek(F64(beat)) }
 }
