@@ -54,3 +54,23 @@ test "nothing that someone presses at random breaks the page" {
   tab.set_frame_rate(2)
   tab.run_random_steps(80)
 }
+
+test "while the tempo is being dragged, the walkway keeps the pace of the tape that's sounding" {
+  set_time_limit(120s)
+  tab = open_tab("/")
+  tab.set_frame_rate(10)
+  wait(1s)
+  tab.click("Play")
+
+  // The slider never rests for long enough to make a new tape, so these are 4.4 beats at 88.
+  for tempo in 111..=140 {
+    tab.type("Tempo", "{tempo}")
+    wait(100ms)
+  }
+
+  expect tab.texts(css(".clock")) == ["Round 1 · Beat 5 of 16"]
+
+  // And these are seven more, at 140.
+  wait(3.1s)
+  expect tab.texts(css(".clock")) == ["Round 1 · Beat 12 of 16"]
+}
