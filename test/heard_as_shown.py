@@ -53,13 +53,35 @@ def press(tab, label, key):
       .dispatchEvent(new KeyboardEvent('keydown', {{ key: '{key}', bubbles: true }}))""")
 
 
-def record_with(tab, selector, value):
-    """Sets a field that the tape depends on, and waits for the new tape."""
-    tab.run(f"""window.oldWaveform = {WAVEFORM};
-      window.field = document.querySelector('{selector}');
+def set_field(tab, selector, value):
+    tab.run(f"""window.field = document.querySelector('{selector}');
       field.value = '{value}';
       field.dispatchEvent(new Event('input', {{ bubbles: true }}))""")
+
+
+def record_with(tab, selector, value):
+    """Sets a field that the tape depends on, and waits for the new tape."""
+    tab.run(f"window.oldWaveform = {WAVEFORM}")
+    set_field(tab, selector, value)
     wait_for(tab, f"{WAVEFORM} != oldWaveform")
+
+
+def shown_beats(tab):
+    """How far through its round of eight the picture is."""
+    return tab.run("parseFloat(document.querySelector('.grid .cursor').style.left)") * 8 / 100
+
+
+def expect_in_time(tab, what):
+    """The picture must keep up with the sound by itself, and not be pulled along the belt to it."""
+    click(tab, "[aria-label='Go to beat 2']")
+    catch_up(tab)
+    tab.run("pass(0.5)")
+    by_itself = shown_beats(tab)
+    for _ in range(3):
+        catch_up(tab)
+    pulled = shown_beats(tab) - by_itself
+    assert by_itself > 1.3 and abs(pulled) < 0.02, f"{what}: at {by_itself:.2f}, pulled by {pulled:.2f}"
+    print(f"{what}: in time")
 
 
 with open_site(os.environ["SITE"], EAR + HELD_CLOCK) as tab:
@@ -150,3 +172,16 @@ with open_site(os.environ["SITE"], EAR + HELD_CLOCK) as tab:
     click(tab, "[aria-label='Go to beat 5']")
     play(tab, 0.4)
     expect(tab, (1, 5), "so", 1, "with Gran singing")
+
+    # However late a new tape is, the picture keeps time with the one that's sounding.
+    for what, change in [
+        ("a faster tempo", lambda: set_field(tab, "[type=range]", 140)),
+        ("Undo", lambda: click(tab, "[aria-label='Undo']")),
+        ("another song", lambda: open_song(tab, {**SONG, "words": "go", "tempo": 120})),
+    ]:
+        tab.run(f"holdTapes(); window.oldWaveform = {WAVEFORM}")
+        change()
+        expect_in_time(tab, f"before the tape for {what}")
+        tab.run("releaseTapes()")
+        wait_for(tab, f"{WAVEFORM} != oldWaveform")
+        expect_in_time(tab, f"with the tape for {what}")

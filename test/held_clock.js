@@ -45,3 +45,12 @@ window.pass = async (seconds, isHidden) => {
   }
   await new Promise(requestFrame);
 };
+
+// A tape is made by a worker, so holding its messages makes it as late as the script likes.
+let heldWork = null;
+const postWork = Worker.prototype.postMessage;
+Worker.prototype.postMessage = function (...message) {
+  if (heldWork) heldWork.push(() => postWork.apply(this, message)); else postWork.apply(this, message);
+};
+window.holdTapes = () => { heldWork = []; };
+window.releaseTapes = () => { heldWork.forEach(post => post()); heldWork = null; };
