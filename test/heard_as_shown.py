@@ -75,8 +75,11 @@ def expect_in_time(tab, what):
     """The picture must keep up with the sound by itself, and not be pulled along the belt to it."""
     click(tab, "[aria-label='Go to beat 2']")
     catch_up(tab)
+    tab.run("toAudio.hold()")
+    wait_for(tab, "toAudio.held.length > 0")
     tab.run("pass(0.5)")
     by_itself = shown_beats(tab)
+    tab.run("toAudio.release()")
     for _ in range(3):
         catch_up(tab)
     pulled = shown_beats(tab) - by_itself
@@ -179,9 +182,9 @@ with open_site(os.environ["SITE"], EAR + HELD_CLOCK) as tab:
         ("Undo", lambda: click(tab, "[aria-label='Undo']")),
         ("another song", lambda: open_song(tab, {**SONG, "words": "go", "tempo": 120})),
     ]:
-        tab.run(f"holdTapes(); window.oldWaveform = {WAVEFORM}")
+        tab.run(f"toWorkers.hold(); window.oldWaveform = {WAVEFORM}")
         change()
         expect_in_time(tab, f"before the tape for {what}")
-        tab.run("releaseTapes()")
+        tab.run("toWorkers.release()")
         wait_for(tab, f"{WAVEFORM} != oldWaveform")
         expect_in_time(tab, f"with the tape for {what}")

@@ -14,14 +14,30 @@ window.AudioContext = class extends OfflineAudioContext {
   async resume() {}
 };
 
+// Sends messages at once, or else keeps them from `hold` until `release`.
+class Mailbag {
+  held = null;
+  send(post) { if (this.held) this.held.push(post); else post(); }
+  hold() { this.held = []; }
+  release() { this.held.forEach(post => post()); this.held = null; }
+}
+
+// A tape is made by a worker, so holding its messages makes it as late as the script likes.
+window.toWorkers = new Mailbag();
+const postWork = Worker.prototype.postMessage;
+Worker.prototype.postMessage = function (...message) {
+  toWorkers.send(() => postWork.apply(this, message));
+};
+
 // The audio thread answers each message, so these say when it has caught up with the page.
+window.toAudio = new Mailbag();
 window.asked = 0;
 window.answered = 0;
 window.AudioWorkletNode = class extends AudioWorkletNode {
   constructor(...args) {
     super(...args);
     const post = this.port.postMessage.bind(this.port);
-    this.port.postMessage = (...message) => { asked += 1; post(...message); };
+    this.port.postMessage = (...message) => toAudio.send(() => { asked += 1; post(...message); });
     this.port.addEventListener("message", () => { answered += 1; });
   }
 };
@@ -45,12 +61,3 @@ window.pass = async (seconds, isHidden) => {
   }
   await new Promise(requestFrame);
 };
-
-// A tape is made by a worker, so holding its messages makes it as late as the script likes.
-let heldWork = null;
-const postWork = Worker.prototype.postMessage;
-Worker.prototype.postMessage = function (...message) {
-  if (heldWork) heldWork.push(() => postWork.apply(this, message)); else postWork.apply(this, message);
-};
-window.holdTapes = () => { heldWork = []; };
-window.releaseTapes = () => { heldWork.forEach(post => post()); heldWork = null; };

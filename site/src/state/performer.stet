@@ -70,7 +70,7 @@ fn send(edit kept: Kept<Player>, wanted: Orders, sent: Orders) {
 fn keep_picture_in_time(edit kept: Kept<Player>, audio: AudioContext, sent: Orders) {
   played = await kept.run(it => it.beats())
   if @latest != sent or sent.takes == 0 or audio.state != :running { return }
-  transport.follow(played - seconds_to_ear(audio) * F64(studio.piece.tempo) / 60.0)
+  transport.follow(played - seconds_to_ear(audio) * recorder.beats_a_second)
 }
 
 // Wireless headphones can be a good part of a beat behind, though not every browser says so.

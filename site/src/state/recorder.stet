@@ -1,6 +1,7 @@
 // Keeps the tape up to date with the phrase.
 import worker
 import ../voice/recording { Tape }
+import ../voice/signal { sample_rate }
 import ./studio
 
 const peaks_per_tile = 36
@@ -12,6 +13,10 @@ pub var takes = 0
 
 // The outline of the tape's waveform.
 pub var peaks: List<F64> = []
+
+// The pace of the tape that's sounding. It trails the song's tempo until a new tape has been made.
+pub live beats_a_second =
+  F64(sample_rate) / F64(@tape?.beat_samples else recording.beat_samples(studio.piece.tempo))
 
 live wanted = studio.piece.recording()
 

@@ -1,5 +1,6 @@
 // The clock that the picture follows.
 import ../playback/orders { Cue }
+import ./recorder
 import ./studio
 
 pub var is_playing = false
@@ -41,7 +42,7 @@ task keep_time {
     frame = await Window.next_frame()
 
     // A hidden tab gets no frames, and catches up by `follow`.
-    @now += min(frame - last_frame, 250.0) / 60_000.0 * F64(studio.piece.tempo)
+    @now += min(frame - last_frame, 250.0) / 1000.0 * recorder.beats_a_second
     last_frame = frame
   }
 }
