@@ -188,3 +188,16 @@ with open_site(os.environ["SITE"], EAR + HELD_CLOCK) as tab:
         tab.run("toWorkers.release()")
         wait_for(tab, f"{WAVEFORM} != oldWaveform")
         expect_in_time(tab, f"with the tape for {what}")
+
+    # A phone takes the sound away for a call.
+    tab.run("deviceState = 'suspended'")
+    wait_for(tab, f"{text_of('.play')} == 'Play'")
+
+    # It won't give it back until the call is over, and the page complains for just that long.
+    tab.run("isDeviceBusy = true")
+    click(tab, ".play")
+    wait_for(tab, "!!document.querySelector('.alert')")
+    click(tab, ".play")
+    tab.run("isDeviceBusy = false")
+    click(tab, ".play")
+    wait_for(tab, "!document.querySelector('.alert')")

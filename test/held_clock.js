@@ -3,15 +3,20 @@
 const offline = OfflineAudioContext.prototype;
 
 window.latency = 0;
+window.deviceState = "running";
+window.isDeviceBusy = false;
 window.AudioContext = class extends OfflineAudioContext {
   constructor({ sampleRate }) {
     super(2, 120 * sampleRate, sampleRate);
     window.audio = this;
   }
-  get state() { return "running"; }
+  get state() { return deviceState; }
   get baseLatency() { return 0; }
   get outputLatency() { return latency; }
-  async resume() {}
+  async resume() {
+    if (isDeviceBusy) throw new DOMException("The device is busy", "InvalidStateError");
+    deviceState = "running";
+  }
 };
 
 // Sends messages at once, or else keeps them from `hold` until `release`.
