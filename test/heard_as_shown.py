@@ -189,12 +189,29 @@ with open_site(os.environ["SITE"], EAR + HELD_CLOCK) as tab:
         wait_for(tab, f"{WAVEFORM} != oldWaveform")
         expect_in_time(tab, f"with the tape for {what}")
 
-    # A phone takes the sound away for a call.
-    tab.run("deviceState = 'suspended'")
-    wait_for(tab, f"{text_of('.play')} == 'Play'")
+    # However the sound is taken away and given back, the walkway waits, and goes on from there.
+    tab.run(f"window.oldWaveform = {WAVEFORM}")
+    open_song(tab, SONG)
+    wait_for(tab, f"{WAVEFORM} != oldWaveform")
+    for state in ["suspended", "interrupted"]:
+        for comes_back_by_itself in [False, True]:
+            click(tab, "[aria-label='Back to the start']")
+            play(tab, 0.3)
+            expect(tab, (1, 1), "do", 1, f"before the sound is {state}")
+            tab.run(f"deviceState = '{state}'")
+            wait_for(tab, f"{text_of('.play')} == 'Play'")
+            stopped_at = shown_beats(tab)
+            tab.run("passInSilence(2)")
+            if comes_back_by_itself:
+                tab.run("deviceState = 'running'")
+            assert shown_beats(tab) == stopped_at, "the picture went on without the sound"
+            click(tab, ".play")
+            play(tab, 1)
+            expect(tab, (1, 2), "ray", 2, f"after the sound was {state}")
 
-    # It won't give it back until the call is over, and the page complains for just that long.
-    tab.run("isDeviceBusy = true")
+    # A phone won't give it back until the call is over, and the page complains for just that long.
+    click(tab, ".play")
+    tab.run("deviceState = 'interrupted'; isDeviceBusy = true")
     click(tab, ".play")
     wait_for(tab, "!!document.querySelector('.alert')")
     click(tab, ".play")

@@ -52,6 +52,14 @@ let frameTime = 0;
 const requestFrame = requestAnimationFrame.bind(window);
 window.requestAnimationFrame = draw => requestFrame(() => draw(frameTime));
 
+// The picture's time passes, and the sound's doesn't.
+window.passInSilence = async seconds => {
+  for (let passed = 0; passed < seconds; passed += 0.1) {
+    frameTime += 100;
+    await new Promise(requestFrame);
+  }
+};
+
 // A hidden tab goes on sounding, though no time passes for its picture.
 window.pass = async (seconds, isHidden) => {
   const steps = Math.ceil(seconds / 0.12), start = audio.currentTime;
