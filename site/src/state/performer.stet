@@ -11,7 +11,11 @@ import ./transport
 
 // A browser allows sound only after a click or a key press, so this is made at the first Play.
 var context: AudioContext? = none
-pub var is_unavailable = false
+
+// A browser that lacks something always will, but a device may be busy just for now.
+var is_unsupported = false
+var is_device_busy = false
+pub live is_unavailable = @is_unsupported or @is_device_busy
 
 // What the player has to be told whenever it changes.
 live latest = Orders {
@@ -33,20 +37,32 @@ action wake() {
     match await Speakers.open() {
       :ready(audio) => @context = audio
       :canceled => return
-      else => @is_unavailable = true
+      else => @is_unsupported = true
     }
   }
 
   // A phone suspends the sound for a call, and leaves it to the page to start it again.
   audio = @context else return
-  await audio.resume() catch _ { @is_unavailable = true }
+  @is_device_busy = false
+  await audio.resume() catch _ { @is_device_busy = true }
+}
+
+// Otherwise everyone would walk on in silence, and jump back when the sound returned.
+task pause_if_the_sound_stops {
+  run while transport.is_playing
+
+  await until @context is not none
+  audio = @context else return
+  while audio.state != :running { await sleep(50ms) }
+  while audio.state == :running { await sleep(50ms) }
+  transport.toggle()
 }
 
 task perform {
   await until @context is not none
   audio = @context else return
   var (node, kept) = await sound.keep(audio, () => Player(), Player.fill, channels: 2) else {
-    @is_unavailable = true
+    @is_unsupported = true
     return
   }
 
