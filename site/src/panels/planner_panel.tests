@@ -124,3 +124,13 @@ test "looking at another harmony doesn't cost a child their plan when the belt g
   expect speeds(tab) == "30×8 120×4 60×4" and tab.has_text(css(".ending"), "from beat 13")
   expect tab.value("Harmony") == "90" and tab.is_enabled("Give Theo this routine")
 }
+
+test "a child who would have to go backward isn't said to be too slow" {
+  tab = open_tab("/")
+  tab.type("From beat", "9")
+  tab.type("Meet on beat", "12")
+  expect tab.texts(css(".refusal"))
+    == ["Mia can't sing that and reach Gran by beat 12 without going backward or over 2×."]
+  tab.type("Way back", "may run backward")
+  expect plan(tab)[3] == "Beat 11: run backward at 1½×: reversed, a fifth up"
+}
