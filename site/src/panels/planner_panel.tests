@@ -134,3 +134,19 @@ test "a child who would have to go backward isn't said to be too slow" {
   tab.type("Way back", "may run backward")
   expect plan(tab)[3] == "Beat 11: run backward at 1½×: reversed, a fifth up"
 }
+
+test "a refusal names backward if that's all that stands in the way, and never if it's allowed" {
+  tab = open_tab("/")
+  choose(tab, each("Mia", "Theo"))
+  start = each(1, 9)
+  tab.type("From beat", "{start}")
+  for meeting in start + 1..=start + 5 {
+    tab.type("Meet on beat", "{meeting}")
+    tab.type("Way back", "forward only")
+    forward_only = tab.texts(css(".refusal"))
+    tab.type("Way back", "may run backward")
+    any_way = tab.texts(css(".refusal"))
+    expect any_way.all(it => not it.contains("backward"))
+    if any_way.is_empty() { expect forward_only.all(it => it.contains("backward")) }
+  }
+}
