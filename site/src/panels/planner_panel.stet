@@ -148,8 +148,9 @@ view Apology(refusal: Refusal) {
       </button>
     }
     :too_soon => {
+      ruled_out = if @wish.may_reverse { "over {limit}" } else { "backward or over {limit}" }
       <p class="refusal">
-        "{name} can't sing that and reach Gran by beat {@wish.meeting + 1} without going over {limit}."
+        "{name} can't sing that and reach Gran by beat {@wish.meeting + 1} without going {ruled_out}."
       </p>
       if studio.chosen.later_meeting(studio.belt_steps) is some(later) {
         <button on.click={set_meeting(later)}>"Meet on beat {later + 1} instead"</button>

@@ -64,7 +64,7 @@ test "a meeting that's too soon is refused, and the first that works is offered"
   tab.type("Speed limit", "1¼×")
   tab.type("Meet on beat", "2")
   expect tab.texts(css(".refusal"))
-    == ["Theo can't sing that and reach Gran by beat 2 without going over 1¼×."]
+    == ["Theo can't sing that and reach Gran by beat 2 without going backward or over 1¼×."]
   tab.click("Meet on beat 4 instead")
   tab.click("Give Theo this routine")
   expect speeds(tab) == "30×1 75×2 60×13"
