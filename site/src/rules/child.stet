@@ -80,10 +80,17 @@ pub fn Child.set_limit(edit self, limit: Limit) {
 }
 
 // A longer round is filled out with walking. One that ends before a plan's meeting ends the plan.
+pub spec fn Child.is_resized(self, before: Child, beats: RoundLength) -> Bool {
+  @routine.beats() == beats
+    and @limit == before.limit
+    and @is_on_belt == before.is_on_belt
+    and @plan
+      == (if before.plan is some(plan) and plan.meeting < beats { some(plan) } else { none })
+    and every at, now in @routine.speeds { now == (before.routine.speeds.get(at) else walking) }
+}
+
 pub fn Child.resize(edit self, beats: RoundLength) {
-  claim @routine.beats() == beats and @limit == old @limit and @is_on_belt == old @is_on_belt
-  claim every at, now in @routine.speeds { now == ((old @routine).speeds.get(at) else walking) }
-  claim @plan == if old @plan is some(plan) and plan.meeting < beats { some(plan) } else { none }
+  claim @is_resized(old self, beats)
 
   if @plan is some(plan) and plan.meeting >= beats { @plan = none }
   var speeds = copy @routine.speeds

@@ -11,6 +11,7 @@ pub fn ending_of(moves: Routine, round: Size, belt_steps: BeltSteps) -> Ending {
   claim match result {
     :in_step(from) => from <= moves.beats()
       and (moves.steps_by(end) - end * 60).floor_mod(belt_steps) == 0
+      and (from == 0 or moves.speeds[from - 1] != walking)
       and every beat in from..moves.beats() { moves.speeds[beat] == walking }
     :apart(lead) => lead != 0
       and 2 * lead.abs() <= belt_steps

@@ -61,6 +61,7 @@ pub fn propose(
   require request.meeting < routine.beats()
   proved require every speed in routine.speeds { -limit <= speed <= limit }
 
+  claim (fails :too_fast) == (request.harmony.abs() > limit)
   claim if succeeds { result.routine.beats() == routine.beats() }
   claim if succeeds {
     every speed in result.routine.speeds { -limit <= speed <= limit }

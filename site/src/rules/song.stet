@@ -81,6 +81,9 @@ pub fn Song.rewrite(edit self, words: Words) {
 }
 
 pub fn Song.resize(edit self, beats: RoundLength) {
+  claim self == Song { ..old self, beats, children: @children }
+  claim every kid: Kid { @child(kid).is_resized((old self).child(kid), beats) }
+
   for edit child in @children { child.resize(beats) }
   @beats = beats
 }
@@ -99,14 +102,25 @@ pub fn Song.change(edit self, kid: Kid, change: Change) {
   claim self == Song { ..old self, children: @children }
   claim every other: Kid { other == kid or @child(other) == (old self).child(other) }
   claim match change {
-    :speed(beat, speed) =>
-      beat >= @beats or @child(kid).routine.speeds[beat] == speed.clamp(-before.limit, before.limit)
+    :speed(_, _) => true
     :limit(limit) => @child(kid).limit == limit
     :on_belt(is_on_belt) => @child(kid).is_on_belt == is_on_belt
     :wish(wish) => wish.meeting >= @beats or @child(kid).wish == wish
     :follow_wish => @child(kid).is_replanned(before, @belt_steps())
   }
 
+  // No beat changes unless it was asked to.
+  claim every at, was in before.routine.speeds {
+    match change {
+      :speed(beat, speed) if beat == at =>
+        @child(kid).routine.speeds[at] == speed.clamp(-before.limit, before.limit)
+      :limit(limit) => @child(kid).routine.speeds[at] == was.clamp(-limit, limit)
+      :follow_wish => true
+      else => @child(kid).routine.speeds[at] == was
+    }
+  }
+
+  claim change is :limit(_) or @child(kid).limit == before.limit
   claim change is :follow_wish or @child(kid).keeps_plan_with_routine(before)
 
   belt_steps = @belt_steps()
