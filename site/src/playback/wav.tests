@@ -1,6 +1,7 @@
 import codec
-import ../voice/listening { loudness, strongest }
-import ../voice/recording { Note }
+import ../rules/song { Kid }
+import ../voice/listening { distortion, loudness, strongest }
+import ../voice/recording { Note, Timbre }
 
 const beat = 16_000
 
@@ -55,4 +56,22 @@ test "the file's second round goes on from where its first ended" {
   sound = left_channel(wav_of(piece))
   pitches = [0, 4].map(at => strongest(sound[at * beat + 2000..at * beat + 6000], 150, 500, 10))
   expect pitches == [220, 330]
+}
+
+// Both channels of a file in which these people walk through a phrase on one note.
+fn saved_walk(timbre: Timbre, is_gran_heard: Bool, kids: [Kid]) -> List<F32> {
+  var piece = Song("All aboard, away we go", List.filled(16, Note.a), 8)
+  piece.timbre = timbre
+  piece.is_gran_heard = is_gran_heard
+  for kid in kids { piece.change(kid, :on_belt(true)) }
+  wav_of(piece)[44..].chunks(2).map(sample => F32(i16.wrap(sample.le16(0) else 0)) / 32_767.0)
+}
+
+test "five in unison are saved as the sum of each alone, and never reach full scale" {
+  set_time_limit(180s)
+  timbre = each(Timbre.all)
+  together = saved_walk(timbre, true, Kid.all)
+  alone = [saved_walk(timbre, true, [])] + Kid.all.map(kid => saved_walk(timbre, false, [kid]))
+  expect distortion(together, alone) < 0.01
+  expect together.all(sample => sample.abs() < 1.0)
 }

@@ -25,3 +25,10 @@ pub fn strongest(samples: [F32], low: Int, high: Int, step: Size) -> Int {
       .max_by(hertz => (strength(samples, F64(hertz)) * 1e9).to_int_clamped())
     else panic("the range is empty")
 }
+
+// How far a mix is from the sum of its parts, as a share of that sum's loudness.
+pub fn distortion(mix: [F32], parts: [List<F32>]) -> F64 {
+  sum = List.filled_by(mix.size, i => parts.sum(part => part[i]))
+  error = loudness(List.filled_by(mix.size, i => mix[i] - sum[i]))
+  if error == 0.0 { 0.0 } else { error / loudness(sum) }
+}
