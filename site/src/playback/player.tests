@@ -1,6 +1,9 @@
 import ../rules/scenes { Scene }
 import ../rules/speed { Speed }
-import ../voice/listening { loudness, strength }
+import ../voice/listening { distortion, loudness, strength }
+import ../voice/phones { Consonant, Vowel }
+import ../voice/recording { Note, Recording, Tempo, Timbre }
+import ../voice/spelling { Syllable }
 
 fn tone(beat_samples: Int) -> Tape {
   samples = List.filled_by(8 * beat_samples, i => F32(0.4 * (tau * F64(i) / 80.0).sin()))
@@ -134,4 +137,46 @@ test "someone who's waiting, joining or leaving doesn't take the sound back" {
   player.seek(2.25)
   player.cast([part(90, is_heard: is_heard)])
   expect player.beats() == 2.25
+}
+
+// Both channels of these parts, for the length of the tape.
+fn mix_of(tape: Tape, parts: [Part], from_beat: u8) -> List<F32> {
+  var player = Player()
+  player.load(tape)
+  player.cast(parts)
+  player.seek(F64(from_beat))
+  player.set_playing(true)
+  (left, right) = listen(edit player, tape.samples.size)
+  left + right
+}
+
+// Unison is the loudest, so there are five singers in all, and the rest keep with the leader.
+type Strays = List<Routine> where it.size <= 4
+
+test "whatever is sung, singers together sound like the sum of each alone" (
+  onset: Consonant?,
+  vowel: Vowel,
+  note: Note,
+  timbre: Timbre,
+  tempo: Tempo,
+  leader: Routine?,
+  strays: Strays?,
+  from_beat: u8,
+) {
+  set_time_limit(180s)
+  var syllable = Syllable { letters: "", onset: [], vowel, coda: [] }
+  if onset is some(consonant) { syllable.onset.push(consonant) }
+  tape = Recording { tiles: [:sung(syllable, true)], tune: [note], timbre, tempo }.tape()
+  var routines: List<Routine> = strays else []
+  routines.grow_by(5 - routines.size, leader else steady_walk)
+  parts = routines.map(routine => Part { routine, is_heard: true })
+
+  together = mix_of(tape, parts, from_beat)
+  expect distortion(together, parts.map(one => mix_of(tape, [one], from_beat))) < 0.01
+  expect together.all(sample => sample.abs() < 0.999)
+}
+
+test "the mix isn't kept clean by making Gran faint" {
+  tape = Scene.announcement.song().recording().tape()
+  expect loudness(mix_of(tape, [part(60)], 0)) > 0.0235
 }
