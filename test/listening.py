@@ -15,7 +15,7 @@ window.pitch = () => {
   const levels = new Float32Array(ear.frequencyBinCount);
   ear.getFloatFrequencyData(levels);
   const loudest = Math.max(...levels);
-  return loudest < -80 ? 0 : levels.indexOf(loudest) * ear.context.sampleRate / ear.fftSize;
+  return loudest < -90 ? 0 : levels.indexOf(loudest) * ear.context.sampleRate / ear.fftSize;
 };
 """
 

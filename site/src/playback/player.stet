@@ -9,7 +9,8 @@ import ./hall { Hall }
 import ./playhead { Playhead, sound_under }
 import ./recasting { first_changed_beat, goes_on_from }
 
-const singer_level = 0.7
+// Five in unison on the loudest vowels peak at nearly four times this, which has to fit full scale.
+const singer_level = 0.24
 const echo_level = 0.07
 
 // Someone on the belt.
@@ -168,9 +169,9 @@ fn Player.balance_of(self, routine: Routine) -> (F64, F64) {
   (angle.cos(), angle.sin())
 }
 
-// Everyone at once can pass full scale, so the loudest samples are rounded off.
+// A stray peak that comes close to full scale is rounded off, so that it can't clip.
 fn softened(sample: F64) -> F32 {
-  knee = 0.7
+  knee = 0.9
   if sample.abs() <= knee { return F32(sample) }
   F32((knee + (1.0 - knee) * ((sample.abs() - knee) / (1.0 - knee)).tanh()).copysign(sample))
 }

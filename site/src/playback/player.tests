@@ -39,8 +39,8 @@ fn listen(edit player: Player, samples: Size) -> (List<F32>, List<F32>) {
 test "everyone who's heard is in the mix, at their own pitch" {
   var player = playing([part(60), part(90), part(120, is_heard: false)])
   (left, _) = listen(edit player, 4000)
-  expect strength(left, 400.0) > 0.1 and strength(left, 600.0) > 0.1
-  expect strength(left, 800.0) < 0.01
+  expect strength(left, 400.0) > 0.035 and strength(left, 600.0) > 0.035
+  expect strength(left, 800.0) < 0.003
   expect player.beats() == 0.5
 }
 
@@ -54,7 +54,7 @@ test "a pause keeps its place, and dies away" {
   var player = playing([part(60)])
   _ = listen(edit player, 4000)
   player.set_playing(false)
-  expect loudness(listen(edit player, 32_000).0[30_000..]) < 0.0001
+  expect loudness(listen(edit player, 32_000).0[30_000..]) < 0.00003
   expect player.beats() == 0.5
 }
 
@@ -91,8 +91,8 @@ test "a new routine is heard in place of the old one, and someone who leaves fal
   _ = listen(edit player, 4000)
   player.cast([part(60, is_heard: false), part(120)])
   left = listen(edit player, 12_000).0[8000..]
-  expect strength(left, 800.0) > 0.1
-  expect strength(left, 400.0) < 0.01 and strength(left, 600.0) < 0.01
+  expect strength(left, 800.0) > 0.035
+  expect strength(left, 400.0) < 0.003 and strength(left, 600.0) < 0.003
 }
 
 test "the mix doesn't snap a drifting child back as a round begins" {
@@ -104,8 +104,8 @@ test "the mix doesn't snap a drifting child back as a round begins" {
   player.set_playing(true)
   (left, _) = listen(edit player, 25 * 2400)
 
-  // This tone changes by at most 0.03 a sample.
-  for i in 1..left.size { expect F64(left[i] - left[i - 1]).abs() < 0.04 }
+  // This tone changes by at most 0.01 a sample.
+  for i in 1..left.size { expect F64(left[i] - left[i - 1]).abs() < 0.013 }
 }
 
 test "going to another beat while paused makes no sound" {

@@ -44,8 +44,8 @@ test "a walk, a run, a ride and a run backward are heard as the rules say" {
   sound = left_channel(wav_of(solo()))
   pitches = [0, 1, 3].map(at => strongest(sound[at * beat + 2000..at * beat + 6000], 150, 500, 10))
   expect pitches == [220, 440, 330]
-  expect loudness(sound[2 * beat + 12_000..3 * beat]) < 0.001
-  expect loudness(sound[..beat]) > 0.05
+  expect loudness(sound[2 * beat + 12_000..3 * beat]) < 0.0003
+  expect loudness(sound[..beat]) > 0.018
 }
 
 test "the file's second round goes on from where its first ended" {
