@@ -24,3 +24,12 @@ test "each press of an arrow key is a step to undo and redo" {
   tab.press("ctrl+shift+z")
   expect speeds(tab) == "120×1 90×7 0×4 60×4"
 }
+
+test "Alt+Left on a beat or a note changes nothing, and Left alone does" {
+  tab = open_tab("/")
+  tab.press_in(each("Beat 1", "Note 2, mo"), "alt+left")
+  expect speeds(tab) == "90×8 0×4 60×4" and tab.is_disabled("Undo")
+  expect tab.attribute("Note 2, mo", "aria-valuetext") == "G"
+  tab.press_in("Beat 1", "left")
+  expect speeds(tab) == "80×1 90×7 0×4 60×4"
+}
