@@ -109,7 +109,7 @@ view NoteColumn(column: Int, letters: Text) {
     aria-valuenow={Int(note)}
     aria-valuetext={note.label}
     on.keydown={
-      moved = rows_moved_by(event.key) else return
+      moved = rows_moved_by(event) else return
       event.prevent_default()
       set_note(Cell { column, row: row + moved })
     }

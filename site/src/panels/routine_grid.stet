@@ -105,7 +105,7 @@ view Bar(beat: Int, pace: Speed) {
     aria-valuenow={pace}
     aria-valuetext="{verb(pace)} at {ratio_text(pace)}, {sound_text(pace)}"
     on.keydown={
-      moved = rows_moved_by(event.key) else return
+      moved = rows_moved_by(event) else return
       event.prevent_default()
       step_to_next_gait(beat, pace, moved)
     }

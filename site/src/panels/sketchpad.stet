@@ -16,11 +16,14 @@ fn cells_between(from: Cell, to: Cell) -> List<Cell> {
   })
 }
 
-// How many rows down a key moves a column's value.
-pub table rows_moved_by(key: Str) -> Int? {
-  "ArrowUp" or "ArrowRight"  => -1
-  "ArrowDown" or "ArrowLeft" => 1
-  else                       => none
+// How many rows down a key moves a column's value. With Alt, Ctrl or Meta, it's the browser's key.
+pub fn rows_moved_by(press: KeyEvent) -> Int? {
+  if press.alt or press.ctrl or press.meta { return none }
+  match press.key {
+    "ArrowUp" | "ArrowRight" => -1
+    "ArrowDown" | "ArrowLeft" => 1
+    else => none
+  }
 }
 
 pub view Sketchpad(columns: Int, rows: Int, on.draw: Cell, children: view(), ...div) {
