@@ -5,15 +5,13 @@ The script holds the clock (held_clock.js), so nothing here depends on how fast 
 """
 import json
 import os
-import pathlib
 import sys
 
 sys.dont_write_bytecode = True
 from chromium import open_site
+from holding import (HELD_CLOCK, WAVEFORM, catch_up, open_with_tape, press, record_with, set_field,
+                     shown_beats, shown_by_itself)
 from listening import EAR, child, click, expect_pitch, open_song, wait_for
-
-HELD_CLOCK = pathlib.Path(__file__).with_name("held_clock.js").read_text()
-WAVEFORM = "document.querySelector('.waveform').getAttribute('d')"
 
 # Each tile has its own chime, so a pitch tells both where Mia is and how fast she's going. She
 # covers five tiles in a round of eight beats, and so starts each round somewhere else.
@@ -30,11 +28,6 @@ def text_of(selector):
     return f"(document.querySelector('{selector}')?.textContent ?? '')"
 
 
-def catch_up(tab):
-    """Waits until the audio thread has had all that a playing page has to tell it."""
-    wait_for(tab, f"answered >= {tab.run('asked') + 2}")
-
-
 def play(tab, beats, is_hidden=False):
     catch_up(tab)
     tempo = int(tab.run("document.querySelector('[type=range]').value"))
@@ -48,38 +41,11 @@ def expect(tab, round_and_beat, syllable, speed, what):
     wait_for(tab, f"{text_of('.clock')} == '{clock}' && {text_of('.bubble')} == '{syllable}'")
 
 
-def press(tab, label, key):
-    tab.run(f"""document.querySelector('[aria-label="{label}"]')
-      .dispatchEvent(new KeyboardEvent('keydown', {{ key: '{key}', bubbles: true }}))""")
-
-
-def set_field(tab, selector, value):
-    tab.run(f"""window.field = document.querySelector('{selector}');
-      field.value = '{value}';
-      field.dispatchEvent(new Event('input', {{ bubbles: true }}))""")
-
-
-def record_with(tab, selector, value):
-    """Sets a field that the tape depends on, and waits for the new tape."""
-    tab.run(f"window.oldWaveform = {WAVEFORM}")
-    set_field(tab, selector, value)
-    wait_for(tab, f"{WAVEFORM} != oldWaveform")
-
-
-def shown_beats(tab):
-    """How far through its round of eight the picture is."""
-    return tab.run("parseFloat(document.querySelector('.grid .cursor').style.left)") * 8 / 100
-
-
 def expect_in_time(tab, what):
     """The picture must keep up with the sound by itself, and not be pulled along the belt to it."""
     click(tab, "[aria-label='Go to beat 2']")
     catch_up(tab)
-    tab.run("toAudio.hold()")
-    wait_for(tab, "toAudio.held.length > 0")
-    tab.run("pass(0.5)")
-    by_itself = shown_beats(tab)
-    tab.run("toAudio.release()")
+    by_itself = shown_by_itself(tab, "pass(0.5)")
     for _ in range(3):
         catch_up(tab)
     pulled = shown_beats(tab) - by_itself
@@ -88,10 +54,7 @@ def expect_in_time(tab, what):
 
 
 with open_site(os.environ["SITE"], EAR + HELD_CLOCK) as tab:
-    wait_for(tab, f"!!document.querySelector('.waveform') && {WAVEFORM} != ''")
-    tab.run(f"window.oldWaveform = {WAVEFORM}")
-    open_song(tab, SONG)
-    wait_for(tab, f"{WAVEFORM} != oldWaveform")
+    open_with_tape(tab, SONG)
 
     click(tab, "[aria-label='Go to beat 2']")
     click(tab, ".play")
@@ -190,9 +153,7 @@ with open_site(os.environ["SITE"], EAR + HELD_CLOCK) as tab:
         expect_in_time(tab, f"with the tape for {what}")
 
     # However the sound is taken away and given back, the walkway waits, and goes on from there.
-    tab.run(f"window.oldWaveform = {WAVEFORM}")
-    open_song(tab, SONG)
-    wait_for(tab, f"{WAVEFORM} != oldWaveform")
+    open_with_tape(tab, SONG)
     for state in ["suspended", "interrupted"]:
         for comes_back_by_itself in [False, True]:
             click(tab, "[aria-label='Back to the start']")
