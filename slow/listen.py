@@ -48,3 +48,28 @@ with open_site("site/tmp/site", EAR) as tab:
     click(tab, ".play")
     time.sleep(1.5)
     expect_pitch(tab, 0, "paused")
+
+# With slow headphones, and the page's own timers. This notes where the cursor is at each frame.
+SLOW_HEADPHONES = """
+Object.defineProperty(AudioContext.prototype, 'outputLatency', { get: () => 0.3 });
+window.watchAfter = async selector => {
+  document.querySelector(selector).click();
+  const start = performance.now(), frames = [];
+  while (performance.now() < start + 2000) {
+    await new Promise(requestAnimationFrame);
+    const percent = parseFloat(document.querySelector('.grid .cursor').style.left);
+    frames.push([(performance.now() - start) / 1000, percent]);
+  }
+  return frames;
+};
+"""
+with open_site("site/tmp/site", SLOW_HEADPHONES) as tab:
+    open_song(tab, {**SONG, "tempo": 120})
+    time.sleep(2)
+    for button in [".play", "[aria-label='Go to beat 5']"]:
+        frames = tab.run(f'watchAfter("{button}")')
+        places = [place for _, place in frames]
+        assert places == sorted(places), f"after {button}, the picture went backward"
+        waited = next(seconds for seconds, place in frames if place > places[0])
+        assert 0.25 < waited < 0.6, f"after {button}, the picture waited {waited:.2f} s"
+        print(f"after {button}: waited {waited:.2f} s")

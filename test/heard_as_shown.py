@@ -104,9 +104,9 @@ with open_site(os.environ["SITE"], EAR + HELD_CLOCK) as tab:
     expect(tab, (2, 7), "go", 1, "past the end of the old belt")
 
     # With wireless headphones, the sound has begun beat 4 while the picture is still on beat 3.
+    tab.run("latency = 0.7")
     click(tab, "[aria-label='Back to the start']")
     play(tab, 3.4, is_hidden=True)
-    tab.run("latency = 0.7")
     wait_for(tab, f"{text_of('.clock')} == 'Round 1 · Beat 3 of 8'")
     press(tab, "Beat 4", "ArrowDown")
     catch_up(tab)

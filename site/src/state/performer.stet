@@ -16,6 +16,7 @@ var context: AudioContext? = none
 var is_unsupported = false
 var is_device_busy = false
 pub live is_unavailable = @is_unsupported or @is_device_busy
+pub live may_sound = @context is not none and not @is_unavailable
 
 // What the player has to be told whenever it changes.
 live latest = Orders {
@@ -73,7 +74,10 @@ task perform {
     if wanted != sent { await send(edit kept, wanted, sent) }
     sent = wanted
     if sent.is_playing { await keep_picture_in_time(edit kept, audio, sent) }
-    _ = await race(() => await sleep(250ms), () => await until @latest != sent)
+
+    // A device may be slow to start, and may not know its delay until it has.
+    pause = if transport.is_setting_off { 25ms } else { 250ms }
+    _ = await race(() => await sleep(pause), () => await until @latest != sent)
   }
 }
 
@@ -86,7 +90,7 @@ fn send(edit kept: Kept<Player>, wanted: Orders, sent: Orders) {
 fn keep_picture_in_time(edit kept: Kept<Player>, audio: AudioContext, sent: Orders) {
   played = await kept.run(it => it.beats())
   if @latest != sent or sent.takes == 0 or audio.state != :running { return }
-  transport.follow(played - seconds_to_ear(audio) * recorder.beats_a_second)
+  transport.follow(played, seconds_to_ear(audio) * recorder.beats_a_second)
 }
 
 // Wireless headphones can be a good part of a beat behind, though not every browser says so.

@@ -1,16 +1,20 @@
 // The clock that the picture follows.
 import ../playback/orders { Cue }
+import ../playback/timekeeper { Timekeeper }
+import ./performer
 import ./recorder
 import ./studio
 
 pub var is_playing = false
+var keeper = Timekeeper(0.0)
 
 // Beats since everyone stepped on. It goes on counting through later rounds.
-pub var now = 0.0
+pub live now = @keeper.shown
 
 pub var cue = Cue { count: 0, beats: 0.0 }
 
 pub live is_waiting_to_start = not @is_playing and @now == 0.0
+pub live is_setting_off = @is_playing and @now < @cue.beats + 0.5
 pub live beat = Size(@now.floor().to_int_clamped(0, 1 << 30))
 pub live round = @beat / studio.piece.beats
 pub live beat_in_round = @beat % studio.piece.beats
@@ -24,14 +28,15 @@ pub fn toggle() {
 }
 
 pub fn seek(beats: F64) {
-  @now = beats
+  @keeper = Timekeeper(beats)
   @cue = Cue { count: @cue.count + 1, beats }
 }
 
-// Moves toward what's being heard: gently if that's close, so that nobody is seen to stumble.
-pub fn follow(heard: F64) {
-  lag = max(heard, @cue.beats) - @now
-  @now += if lag.abs() < 0.5 { lag * 0.25 } else { lag }
+pub fn follow(played: F64, delay: F64) {
+  @keeper.follow(played, delay)
+
+  // The picture would stand still for too long, so the sound is brought to it.
+  if @keeper.has_left_sound_behind() { seek(@now) }
 }
 
 task keep_time {
@@ -42,7 +47,11 @@ task keep_time {
     frame = await Window.next_frame()
 
     // A hidden tab gets no frames, and catches up by `follow`.
-    @now += min(frame - last_frame, 250.0) / 1000.0 * recorder.beats_a_second
+    seconds = min(frame - last_frame, 250.0) / 1000.0
     last_frame = frame
+
+    // The sound waits for its first tape, however long that takes.
+    if performer.may_sound and recorder.takes == 0 { continue }
+    @keeper.pass(seconds, recorder.beats_a_second, performer.may_sound)
   }
 }
