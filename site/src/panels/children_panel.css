@@ -4,10 +4,18 @@
 .kids :global([role=tab]) { display: block; height: auto; min-width: 0; margin: 0; padding: 0; border: 0; border-radius: 0; box-shadow: none; outline-offset: -2px; }
 .kids :global([role=tab][aria-selected=true]) { background: var(--panel); }
 
-.kid { display: grid; padding: 0.4rem 0.75rem 0.35rem; border-top: 3px solid transparent; line-height: 1.25; text-align: left; }
+.kid { container-type: inline-size; display: grid; grid-template-columns: minmax(0, 1fr) auto; padding: 0.4rem 0.75rem 0.35rem; border-top: 3px solid transparent; line-height: 1.25; text-align: left; }
 .kid b { color: var(--color); font-size: 1rem; }
 .kids :global([aria-selected=true]) .kid { border-top-color: var(--color); }
-.doing { overflow: hidden; color: var(--muted-foreground); font-size: 0.75rem; font-weight: 400; text-overflow: ellipsis; white-space: nowrap; }
+.doing { grid-column: 1 / -1; overflow: hidden; color: var(--muted-foreground); font-size: 0.75rem; font-weight: 400; text-overflow: ellipsis; white-space: nowrap; }
+
+.misfit { align-self: center; padding-inline: 0.2rem; border-radius: 4px; background: var(--sign); color: var(--night); font-size: 0.7rem; font-weight: 400; line-height: 0.9375rem; white-space: nowrap; }
+
+/* In a narrow tab the sign takes the second line. A third would move the grid as it's drawn on. */
+@container (max-width: 7.5rem) {
+  .misfit { grid-column: 1 / -1; justify-self: start; }
+  .misfit + .doing { display: none; }
+}
 
 .tools { display: grid; grid-template-columns: minmax(0, 1fr); gap: 0.55rem; margin: 0; padding: 0.55rem 0.9rem 0.9rem; }
 
@@ -18,5 +26,5 @@
 @media (max-width: 34rem) {
   .tools { padding-inline: 0.5rem; }
   .kid { padding-inline: 0.5rem; }
-  .doing { height: 2.5em; white-space: normal; }
+  .doing, .misfit { height: 1.875rem; white-space: normal; }
 }

@@ -34,6 +34,9 @@ pub view ChildrenPanel() {
       view label(kid) {
         <span class="kid {kid.name}">
           <b>{kid.title}</b>
+          if studio.piece.child(kid).is_plan_waiting(studio.belt_steps) {
+            <small class="misfit">"plan doesn't fit"</small>
+          }
           <small class="doing" aria-hidden="true">{doing_now(kid)}</small>
         </span>
       }

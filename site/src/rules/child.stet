@@ -180,6 +180,21 @@ pub fn Child.refit(edit self, old_steps: BeltSteps, new_steps: BeltSteps) {
   @routine = proposal.routine
 }
 
+// The child has a plan that their routine doesn't carry out, since there was no room for it.
+pub fn Child.is_plan_waiting(self, belt_steps: BeltSteps) -> Bool {
+  claim result == (@plan is some(plan) and not @carries_out(plan, belt_steps))
+
+  plan = @plan else return false
+  @routine.speeds[plan.start] != plan.harmony
+    or @routine.lead_on(plan.meeting, belt_steps) != 0
+    or @routine.speeds[plan.meeting..].any(speed => speed != walking)
+}
+
+// The child takes up the plan's harmony at its start, and is with Gran from its meeting.
+pub spec fn Child.carries_out(self, plan: Request, belt_steps: BeltSteps) -> Bool {
+  planner.meets_on(@routine, plan.meeting, belt_steps) and @routine.speeds[plan.start] == plan.harmony
+}
+
 spec fn Child.can_meet_on(self, meeting: Beat, belt_steps: BeltSteps) -> Bool {
   require @wish.meeting < meeting < @routine.beats()
 

@@ -1,0 +1,54 @@
+import test_tabs { BrowserTab, css, open_tab }
+import ../helpers { UnopenedSpeakers, choose, speeds }
+import ../state/speakers { Speakers }
+
+with test_tabs, Speakers = UnopenedSpeakers {}
+
+// The children whose tabs say that their plan doesn't fit.
+fn misfits(tab: BrowserTab) -> List<Kid> {
+  Kid.all.filter(kid => tab.has_text(css("[role=tab] .{kid.name}"), "plan doesn't fit"))
+}
+
+// In Just Gran, gives a child a plan that starts on the first beat and goes forward only.
+fn planned(name: Str, harmony: Str, meeting: Int) -> BrowserTab {
+  tab = open_tab("/")
+  tab.click("Scenes")
+  tab.click("Just Gran")
+  choose(tab, name)
+  tab.type("Harmony", harmony)
+  tab.type("Meet on beat", "{meeting}")
+  tab.type("Way back", "forward only")
+  tab.click("Give {name} this routine")
+  tab
+}
+
+test "a plan that the belt has no room for waits, through a reload or a link too" {
+  var tab = planned("Pip", "reversed, same pitch", 5)
+  tab.type("Phrase on the belt", "la ".repeat(12))
+  match each("stay", "reload", "link") {
+    "reload" => tab.reload()
+    "link" => {
+      tab.click("Copy link")
+      tab = open_tab("/#" + ((tab.copied() else "").cut('#').1 else ""), browser: "friend")
+    }
+    else => {}
+  }
+
+  expect misfits(tab) == [:pip]
+  choose(tab, "Pip")
+  expect speeds(tab) == "-60×4 60×12" and tab.has_text(css(".ending"), " 4 beats ahead")
+  tab.type("Phrase on the belt", "la ".repeat(8))
+  expect tab.texts(css(".ending")) == ["Pip is in step with Gran from beat 5."]
+  expect misfits(tab) == []
+}
+
+test "the sign shows on any screen, and doesn't move the grid" {
+  tab = planned("Theo", "reversed, same pitch", 5)
+  tab.type("Speed limit", "1×")
+  tab.resize(each(360, 390, 600, 1130, 1366), 800)
+  height = tab.bounding_box(css(".kids")).height
+  tab.type("Phrase on the belt", "la ".repeat(12))
+  expect tab.is_visible(css(".misfit")) and tab.bounding_box(css(".kids")).height == height
+  expect not tab.bounding_box(css(".misfit")).overlaps(tab.bounding_box(css(".kid.theo b")))
+  expect not tab.overflows_horizontally(css(".kid.theo b"))
+}
