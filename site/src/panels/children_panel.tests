@@ -52,3 +52,33 @@ test "the sign shows on any screen, and doesn't move the grid" {
   expect not tab.bounding_box(css(".misfit")).overlaps(tab.bounding_box(css(".kid.theo b")))
   expect not tab.overflows_horizontally(css(".kid.theo b"))
 }
+
+test "a lower limit replans a child, and one Undo takes it all back" {
+  tab = planned("Theo", "an octave down", 7)
+  expect speeds(tab) == "30×4 120×2 60×10"
+  tab.type("Speed limit", "1½×")
+  expect speeds(tab) == "30×3 90×3 60×10" and tab.has_text(css(".ending"), "from beat 7")
+  tab.click("Undo")
+  expect speeds(tab) == "30×4 120×2 60×10" and tab.value("Speed limit") == "120"
+}
+
+test "a plan that's over the limit waits, and says so whoever is chosen" {
+  tab = open_tab("/")
+  tab.type("Speed limit", "1⅓×")
+  expect speeds(tab) == "80×8 0×4 60×4" and tab.has_text(css(".ending"), " 1.33 beats behind")
+  expect misfits(tab) == [:mia]
+  choose(tab, "Theo")
+  expect misfits(tab) == [:mia]
+  choose(tab, "Mia")
+  tab.type("Speed limit", "2×")
+  expect speeds(tab) == "90×8 0×4 60×4" and misfits(tab) == []
+}
+
+test "drawing over a plan that's waiting ends it" {
+  tab = open_tab("/")
+  tab.type("Speed limit", "1⅓×")
+  tab.press_in("Beat 1", "down")
+  expect misfits(tab) == []
+  tab.type("Speed limit", "2×")
+  expect speeds(tab) == "75×1 80×7 0×4 60×4"
+}

@@ -66,17 +66,19 @@ pub fn Child.set_speed(edit self, beat: Size, speed: Speed) {
   @is_on_belt = true
 }
 
-// Slows down any beats that would now be too fast.
-pub fn Child.set_limit(edit self, limit: Limit) {
-  claim @routine.beats() == old @routine.beats() and @limit == limit
-  claim @wish == old @wish and @is_on_belt == old @is_on_belt
-  claim every at, now in @routine.speeds { now == (old @routine).speeds[at].clamp(-limit, limit) }
-  claim @keeps_plan_with_routine(old self)
+// The child with another limit, and any beats that would be too fast slowed down.
+pub fn Child.slowed(self, limit: Limit) -> Child {
+  claim result == Child { ..self, limit, routine: result.routine }
+  claim result.routine.beats() == @routine.beats()
+  claim every at, now in result.routine.speeds { now == @routine.speeds[at].clamp(-limit, limit) }
 
-  slowed = Routine { speeds: @routine.speeds.map(speed => within(speed, limit)) }
-  if slowed != @routine { @plan = none }
-  @routine = slowed
-  @limit = limit
+  Child { ..self, limit, routine: Routine { speeds: @routine.speeds.map(it => within(it, limit)) } }
+}
+
+pub fn Child.set_limit(edit self, limit: Limit, belt_steps: BeltSteps) {
+  claim @is_refitted((old self).with_implied_plan(belt_steps).slowed(limit), belt_steps)
+
+  self = @with_implied_plan(belt_steps).slowed(limit).refitted(belt_steps)
 }
 
 // A longer round is filled out with walking. One that ends before a plan's meeting ends the plan.
@@ -151,33 +153,42 @@ pub fn Child.follow_wish(edit self, belt_steps: BeltSteps) {
   @is_on_belt = true
 }
 
-// This child has the routine that the plan of `before` calls for on the new belt, and so meets
-// Gran. If there's no plan, or no room for it, the routine is as it was.
-pub spec fn Child.is_refitted(
-  self,
-  before: Child,
-  old_steps: BeltSteps,
-  new_steps: BeltSteps,
-) -> Bool {
-  if before.plan is none and before.planned(old_steps) != before.routine { return self == before }
-  plan = before.plan else before.wish
-  proposal = planner.propose(before.routine, plan, before.limit, new_steps) catch _ {
-    return self == Child { ..before, plan }
+// The page calls a routine that matches the proposal a plan, however it was made. That's all there
+// is to go by in a song that was saved without its plans. Plain walking needs no plan.
+pub fn Child.with_implied_plan(self, belt_steps: BeltSteps) -> Child {
+  spec is_implied = @plan is none
+    and @planned(belt_steps) == @routine
+    and any speed in @routine.speeds { speed != walking }
+  claim result == Child { ..self, plan: if is_implied { some(@wish) } else { @plan } }
+
+  if @plan is not none or @routine.speeds.all(speed => speed == walking) { return self }
+  if @is_following_wish(belt_steps) { Child { ..self, plan: @wish } } else { self }
+}
+
+// This child has the routine that the plan of `before` calls for, and so meets Gran. If there's no
+// plan, or no room for it, the routine is as it was.
+pub spec fn Child.is_refitted(self, before: Child, belt_steps: BeltSteps) -> Bool {
+  plan = before.plan else return self == before
+  proposal = planner.propose(before.routine, plan, before.limit, belt_steps) catch _ {
+    return self == before
   }
 
-  self == Child { ..before, plan, routine: proposal.routine }
-    and planner.meets_on(@routine, plan.meeting, new_steps)
+  self == Child { ..before, routine: proposal.routine } and @carries_out(plan, belt_steps)
+}
+
+fn Child.refitted(self, belt_steps: BeltSteps) -> Child {
+  claim result.is_refitted(self, belt_steps)
+
+  plan = @plan else return self
+  proposal = planner.propose(@routine, plan, @limit, belt_steps) catch _ { return self }
+  Child { ..self, routine: proposal.routine }
 }
 
 // Works the child's plan out again for a belt of another length.
-pub fn Child.refit(edit self, old_steps: BeltSteps, new_steps: BeltSteps) {
-  claim @is_refitted(old self, old_steps, new_steps)
+pub fn Child.change_belt(edit self, old_steps: BeltSteps, new_steps: BeltSteps) {
+  claim @is_refitted((old self).with_implied_plan(old_steps), new_steps)
 
-  // The page calls a routine that matches the proposal a plan, however it was made.
-  if @plan is none and @is_following_wish(old_steps) { @plan = @wish }
-  plan = @plan else return
-  proposal = planner.propose(@routine, plan, @limit, new_steps) catch _ { return }
-  @routine = proposal.routine
+  self = @with_implied_plan(old_steps).refitted(new_steps)
 }
 
 // The child has a plan that their routine doesn't carry out, since there was no room for it.
@@ -192,7 +203,8 @@ pub fn Child.is_plan_waiting(self, belt_steps: BeltSteps) -> Bool {
 
 // The child takes up the plan's harmony at its start, and is with Gran from its meeting.
 pub spec fn Child.carries_out(self, plan: Request, belt_steps: BeltSteps) -> Bool {
-  planner.meets_on(@routine, plan.meeting, belt_steps) and @routine.speeds[plan.start] == plan.harmony
+  planner.meets_on(@routine, plan.meeting, belt_steps)
+    and @routine.speeds[plan.start] == plan.harmony
 }
 
 spec fn Child.can_meet_on(self, meeting: Beat, belt_steps: BeltSteps) -> Bool {

@@ -8,7 +8,7 @@ expect with_speeds([120, -120, 45], limit: 90).routine.speeds == [90, -90, 45]
 
 test "a lower limit slows only the beats that were too fast" {
   var child = with_speeds([120, -90, 72, 0])
-  child.set_limit(75)
+  child.set_limit(75, 480)
   expect child.routine.speeds == [75, -75, 72, 0]
 }
 

@@ -63,7 +63,10 @@ pub fn Song.rewrite(edit self, words: Words) {
     if @belt_steps() == (old self).belt_steps() {
       @child(kid) == (old self).child(kid)
     } else {
-      @child(kid).is_refitted((old self).child(kid), (old self).belt_steps(), @belt_steps())
+      @child(kid).is_refitted(
+        (old self).child(kid).with_implied_plan((old self).belt_steps()),
+        @belt_steps(),
+      )
     }
   }
 
@@ -73,10 +76,10 @@ pub fn Song.rewrite(edit self, words: Words) {
   if new_steps == old_steps { return }
   for at, edit child in @children {
     invariant every done in 0..at {
-      @children[done].is_refitted((old @children)[done], old_steps, new_steps)
+      @children[done].is_refitted((old @children)[done].with_implied_plan(old_steps), new_steps)
     }
 
-    child.refit(old_steps, new_steps)
+    child.change_belt(old_steps, new_steps)
   }
 }
 
@@ -104,30 +107,34 @@ pub fn Song.change(edit self, kid: Kid, change: Change) {
   claim match change {
     :speed(_, _) => true
     :limit(limit) => @child(kid).limit == limit
+      and @child(kid)
+        .is_refitted(before.with_implied_plan(@belt_steps()).slowed(limit), @belt_steps())
     :on_belt(is_on_belt) => @child(kid).is_on_belt == is_on_belt
     :wish(wish) => wish.meeting >= @beats or @child(kid).wish == wish
     :follow_wish => @child(kid).is_replanned(before, @belt_steps())
   }
 
   // No beat changes unless it was asked to.
+  spec plan_start = before.with_implied_plan((old self).belt_steps()).plan?.start else (old @beats)
   claim every at, was in before.routine.speeds {
     match change {
       :speed(beat, speed) if beat == at =>
         @child(kid).routine.speeds[at] == speed.clamp(-before.limit, before.limit)
-      :limit(limit) => @child(kid).routine.speeds[at] == was.clamp(-limit, limit)
+      :limit(limit) =>
+        at >= plan_start or @child(kid).routine.speeds[at] == was.clamp(-limit, limit)
       :follow_wish => true
       else => @child(kid).routine.speeds[at] == was
     }
   }
 
   claim change is :limit(_) or @child(kid).limit == before.limit
-  claim change is :follow_wish or @child(kid).keeps_plan_with_routine(before)
+  claim change is :follow_wish | :limit(_) or @child(kid).keeps_plan_with_routine(before)
 
   belt_steps = @belt_steps()
   edit child = @children[Int(kid)]
   match change {
     :speed(beat, speed) => child.set_speed(beat, speed)
-    :limit(limit) => child.set_limit(limit)
+    :limit(limit) => child.set_limit(limit, belt_steps)
     :on_belt(is_on_belt) => child.set_on_belt(is_on_belt)
     :wish(wish) => child.set_wish(wish)
     :follow_wish => child.follow_wish(belt_steps) catch _ {}
