@@ -82,3 +82,49 @@ test "drawing over a plan that's waiting ends it" {
   tab.type("Speed limit", "2×")
   expect speeds(tab) == "75×1 80×7 0×4 60×4"
 }
+
+test "a short round brings the meeting forward, and a long one puts it back, even after a reload" {
+  tab = open_tab("/")
+  tab.type("Round", "8 beats")
+  expect speeds(tab) == "90×4 30×2 0×1 60×1" and misfits(tab) == []
+  for name in ["Mia", "Theo", "Juno"] {
+    choose(tab, name)
+    expect tab.texts(css(".ending")) == ["{name} is in step with Gran from beat 8."]
+    expect tab.value("Meet on beat") == "7" and tab.is_disabled("{name} is doing this")
+  }
+
+  tab.reload()
+  tab.type("Round", "16 beats")
+  for (name, routine) in [
+    ("Mia", "90×8 0×4 60×4"),
+    ("Theo", "30×8 0×4 60×4"),
+    ("Juno", "0×4 120×7 -120×1 60×4"),
+  ] {
+    choose(tab, name)
+    expect speeds(tab) == routine
+    expect tab.value("Meet on beat") == "12" and tab.is_disabled("{name} is doing this")
+  }
+}
+
+test "one Undo takes back a new round and everyone's new routine" {
+  tab = open_tab("/")
+  tab.type("Round", "8 beats")
+  tab.click("Undo")
+  expect speeds(tab) == "90×8 0×4 60×4" and tab.value("Meet on beat") == "12"
+  expect tab.is_disabled("Undo")
+}
+
+test "a plan that starts too late for the round waits, and can be replaced by one with the same beats" {
+  tab = open_tab("/")
+  choose(tab, "Pip")
+  tab.type("Harmony", "same pitch")
+  tab.type("From beat", "8")
+  tab.click("Give Pip this routine")
+  tab.type("Round", "8 beats")
+  expect misfits(tab) == [:pip]
+  tab.type("Round", "12 beats")
+  expect misfits(tab) == [] and (tab.value("From beat"), tab.value("Meet on beat")) == ("7", "11")
+  tab.type("Round", "8 beats")
+  tab.click("Give Pip this routine")
+  expect misfits(tab) == []
+}

@@ -73,7 +73,7 @@ test "every routine fills a round of any length" {
   expect speeds(tab) == "90×8 0×4 60×12"
   tab.type("Round", "8 beats")
   choose(tab, "Juno")
-  expect speeds(tab) == "0×4 120×4"
+  expect speeds(tab) == "0×4 120×1 -90×2 60×1"
 }
 
 test "a faster tempo gets through more beats" {

@@ -12,13 +12,12 @@ pub type Child {
   pub readonly limit: Limit,
   // What was last asked of the planner, which the routine may or may not follow.
   pub readonly wish: Request,
-  // The wish that was taken up, for as long as nothing else has changed the beats that it gave.
+  // The wish that was taken up, until a beat is drawn over. It may go past the end of the round.
   pub readonly plan: Request? = none,
   pub readonly is_on_belt: Bool,
 }
   claim every speed in @routine.speeds { -@limit <= speed <= @limit }
   claim @wish.meeting < @routine.speeds.size
-  claim if @plan is some(plan) { plan.meeting < @routine.speeds.size }
 
 pub Child is Json
 
@@ -46,7 +45,7 @@ pub fn Child.set_on_belt(edit self, is_on_belt: Bool) {
   @is_on_belt = is_on_belt
 }
 
-// A plan lasts just as long as the routine is left alone.
+// Drawing over a beat ends a plan.
 pub spec fn Child.keeps_plan_with_routine(self, before: Child) -> Bool {
   @plan == if @routine == before.routine { before.plan } else { none }
 }
@@ -81,25 +80,27 @@ pub fn Child.set_limit(edit self, limit: Limit, belt_steps: BeltSteps) {
   self = @with_implied_plan(belt_steps).slowed(limit).refitted(belt_steps)
 }
 
-// A longer round is filled out with walking. One that ends before a plan's meeting ends the plan.
-pub spec fn Child.is_resized(self, before: Child, beats: RoundLength) -> Bool {
-  @routine.beats() == beats
-    and @limit == before.limit
-    and @is_on_belt == before.is_on_belt
-    and @plan
-      == (if before.plan is some(plan) and plan.meeting < beats { some(plan) } else { none })
-    and every at, now in @routine.speeds { now == (before.routine.speeds.get(at) else walking) }
-}
+// The child with their routine cut short, or filled out with walking.
+pub fn Child.resized(self, beats: RoundLength) -> Child {
+  claim result == Child { ..self, routine: result.routine, wish: result.wish }
+  claim result.routine.beats() == beats
+  claim every at, now in result.routine.speeds { now == (@routine.speeds.get(at) else walking) }
 
-pub fn Child.resize(edit self, beats: RoundLength) {
-  claim @is_resized(old self, beats)
+  // A wish that was for the plan still is.
+  claim if @wish == @plan_in_use() and result.plan_in_use() is some(plan) { result.wish == plan }
 
-  if @plan is some(plan) and plan.meeting >= beats { @plan = none }
   var speeds = copy @routine.speeds
   speeds.truncate(beats)
   speeds.grow_by(beats - speeds.size, walking)
-  @wish = fitted(@wish, beats)
-  @routine = Routine { speeds }
+  asked = if @plan is some(plan) and @wish == fitted(plan, @routine.beats()) { plan } else { @wish }
+  Child { ..self, routine: Routine { speeds }, wish: fitted(asked, beats) }
+}
+
+pub fn Child.set_round(edit self, beats: RoundLength, belt_steps: BeltSteps) {
+  claim @routine.beats() == beats
+  claim @is_refitted((old self).with_implied_plan(belt_steps).resized(beats), belt_steps)
+
+  self = @with_implied_plan(belt_steps).resized(beats).refitted(belt_steps)
 }
 
 pub fn Child.set_wish(edit self, wish: Request) {
@@ -165,21 +166,39 @@ pub fn Child.with_implied_plan(self, belt_steps: BeltSteps) -> Child {
   if @is_following_wish(belt_steps) { Child { ..self, plan: @wish } } else { self }
 }
 
+// The plan, with its meeting no later than the last beat, unless that leaves no beat for the
+// harmony.
+pub fn Child.plan_in_use(self) -> Request? {
+  spec last = @routine.beats() - 1
+  claim (result is not none) == (@plan is some(asked) and asked.start < last)
+  claim if result is some(in_use) and @plan is some(asked) {
+    in_use.meeting == min(asked.meeting, last)
+      and in_use.start == asked.start
+      and in_use.harmony == asked.harmony
+      and in_use.may_reverse == asked.may_reverse
+  }
+
+  plan = try @plan
+  if plan.start < @routine.beats() - 1 { fitted(plan, @routine.beats()) } else { none }
+}
+
 // This child has the routine that the plan of `before` calls for, and so meets Gran. If there's no
 // plan, or no room for it, the routine is as it was.
 pub spec fn Child.is_refitted(self, before: Child, belt_steps: BeltSteps) -> Bool {
-  plan = before.plan else return self == before
+  plan = before.plan_in_use() else return self == before
   proposal = planner.propose(before.routine, plan, before.limit, belt_steps) catch _ {
     return self == before
   }
 
-  self == Child { ..before, routine: proposal.routine } and @carries_out(plan, belt_steps)
+  self == Child { ..before, routine: proposal.routine }
+    and @carries_out(plan, belt_steps)
+    and not @is_plan_waiting(belt_steps)
 }
 
 fn Child.refitted(self, belt_steps: BeltSteps) -> Child {
   claim result.is_refitted(self, belt_steps)
 
-  plan = @plan else return self
+  plan = @plan_in_use() else return self
   proposal = planner.propose(@routine, plan, @limit, belt_steps) catch _ { return self }
   Child { ..self, routine: proposal.routine }
 }
@@ -193,9 +212,10 @@ pub fn Child.change_belt(edit self, old_steps: BeltSteps, new_steps: BeltSteps) 
 
 // The child has a plan that their routine doesn't carry out, since there was no room for it.
 pub fn Child.is_plan_waiting(self, belt_steps: BeltSteps) -> Bool {
-  claim result == (@plan is some(plan) and not @carries_out(plan, belt_steps))
+  spec is_carried_out = @plan_in_use() is some(in_use) and @carries_out(in_use, belt_steps)
+  claim result == (@plan is not none and not is_carried_out)
 
-  plan = @plan else return false
+  plan = @plan_in_use() else return @plan is not none
   @routine.speeds[plan.start] != plan.harmony
     or @routine.lead_on(plan.meeting, belt_steps) != 0
     or @routine.speeds[plan.meeting..].any(speed => speed != walking)

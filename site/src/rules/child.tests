@@ -15,9 +15,9 @@ test "a lower limit slows only the beats that were too fast" {
 test "a shorter round brings the wish in with it, and a longer one adds walking" {
   var child = with_speeds([0, 0, 90, 90, 90, 90, 90, 90])
   child.set_wish(Request { harmony: 90, start: 5, meeting: 7, may_reverse: true })
-  child.resize(3)
+  child.set_round(3, 480)
   expect (child.wish.start, child.wish.meeting) == (1, 2)
-  child.resize(5)
+  child.set_round(5, 480)
   expect child.routine.speeds == [0, 0, 90, 60, 60]
 }
 
@@ -26,7 +26,7 @@ test "a meeting that's too soon has a later one to offer, if the round is long e
   child.set_wish(Request { harmony: 30, start: 0, meeting: 1, may_reverse: false })
   expect child.follow_wish(480) fails planner.Refusal.too_soon
   expect child.later_meeting(480) == 3
-  child.resize(3)
+  child.set_round(3, 480)
   expect child.later_meeting(480) is none
 }
 

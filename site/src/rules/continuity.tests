@@ -40,8 +40,15 @@ test "a child who waits beside the belt, or just steps on, takes nobody back" {
 
 test "a round of another length goes back only if the shorter one has ended" {
   var after = opening
-  after.resize(each(12, 24))
+  after.resize(each(13, 24))
   shorter = min(opening.beats, after.beats)
   expect beat_to_replay(opening, after, shorter - 1) is none
   expect beat_to_replay(opening, after, 100) == shorter
+}
+
+test "a round that's too short for a meeting goes back to the first beat that's replanned" {
+  var after = opening
+  after.resize(12)
+  expect beat_to_replay(opening, after, 6) is none
+  expect beat_to_replay(opening, after, 11) == 7
 }

@@ -85,9 +85,15 @@ pub fn Song.rewrite(edit self, words: Words) {
 
 pub fn Song.resize(edit self, beats: RoundLength) {
   claim self == Song { ..old self, beats, children: @children }
-  claim every kid: Kid { @child(kid).is_resized((old self).child(kid), beats) }
+  claim every kid: Kid {
+    @child(kid).is_refitted(
+      (old self).child(kid).with_implied_plan(@belt_steps()).resized(beats),
+      @belt_steps(),
+    )
+  }
 
-  for edit child in @children { child.resize(beats) }
+  belt_steps = @belt_steps()
+  for edit child in @children { child.set_round(beats, belt_steps) }
   @beats = beats
 }
 

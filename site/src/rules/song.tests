@@ -57,19 +57,13 @@ test "a child who's off the belt keeps their plan, but isn't put on it by a new 
   expect piece == on_belt and beats_in_step(piece.child(:theo).routine, 16, 1) == [12, 13, 14, 15]
 }
 
-test "a plan whose beats were drawn over, slowed or cut short isn't given afresh" {
+test "a new belt leaves alone a plan that was drawn over, or that's over the limit" {
   var piece = Scene.announcement.song()
   piece.change(:theo, :speed(0, 45))
   piece.change(:juno, :limit(90))
   before = [piece.child(:theo), piece.child(:juno)]
   piece.rewrite("la ".repeat(16))
   expect [piece.child(:theo), piece.child(:juno)] == before
-
-  piece.resize(8)
-  piece.resize(16)
-  shortened = piece.child(:mia)
-  piece.rewrite("la ".repeat(8))
-  expect piece.child(:mia) == shortened
 }
 
 test "a song that was saved without its plans still has them worked out for a new belt" {
