@@ -100,6 +100,12 @@ pub fn Child.set_round(edit self, beats: RoundLength, belt_steps: BeltSteps) {
   claim @routine.beats() == beats
   claim @is_refitted((old self).with_implied_plan(belt_steps).resized(beats), belt_steps)
 
+  // The harm: the child loses their plan, is put on or off the belt, or has a drawn beat changed.
+  claim @plan == (old self).with_implied_plan(belt_steps).plan and @is_on_belt == old @is_on_belt
+  claim every at, now in @routine.speeds {
+    at >= (@plan?.start else beats) or now == ((old @routine).speeds.get(at) else walking)
+  }
+
   self = @with_implied_plan(belt_steps).resized(beats).refitted(belt_steps)
 }
 
@@ -163,11 +169,10 @@ pub fn Child.with_implied_plan(self, belt_steps: BeltSteps) -> Child {
   claim result == Child { ..self, plan: if is_implied { some(@wish) } else { @plan } }
 
   if @plan is not none or @routine.speeds.all(speed => speed == walking) { return self }
-  if @is_following_wish(belt_steps) { Child { ..self, plan: @wish } } else { self }
+  if @is_following_wish(belt_steps) { Child { ..copy self, plan: @wish } } else { self }
 }
 
-// The plan, with its meeting no later than the last beat, unless that leaves no beat for the
-// harmony.
+// The plan with its meeting no later than the last beat, if that leaves a beat for the harmony.
 pub fn Child.plan_in_use(self) -> Request? {
   spec last = @routine.beats() - 1
   claim (result is not none) == (@plan is some(asked) and asked.start < last)

@@ -133,6 +133,11 @@ pub fn Song.change(edit self, kid: Kid, change: Change) {
     }
   }
 
+  claim if change is :limit(_) {
+    @child(kid).is_on_belt == before.is_on_belt
+      and (before.plan is none or @child(kid).plan == before.plan)
+  }
+
   claim change is :limit(_) or @child(kid).limit == before.limit
   claim change is :follow_wish | :limit(_) or @child(kid).keeps_plan_with_routine(before)
 

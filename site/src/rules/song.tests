@@ -130,3 +130,96 @@ test "whatever else is done, a plan meets Gran on each belt that has room for it
     belt = next
   }
 }
+
+// A plain model of one child, written from the README's rules. It shares only the planner.
+data Model { speeds: List<Speed>, limit: Limit, tiles: Int, plan: Request?, fits: Bool = true }
+
+fn Model.plan_now(self) -> Request? {
+  asked = try @plan
+  meeting = min(asked.meeting, @speeds.size - 1)
+  if asked.start < meeting { Request { ..asked, meeting } } else { none }
+}
+
+fn Model.replan(edit self) {
+  @fits = @plan is none
+  request = @plan_now() else return
+  proposal = planner.propose(Routine { speeds: @speeds }, request, @limit, 60 * @tiles) catch _ {
+    return
+  }
+
+  @speeds = proposal.routine.speeds
+  @fits = true
+}
+
+type Upheaval = limit(Limit) | round(RoundLength) | write(Belt) | reload
+
+test "through any limits, rounds and belts, a child meets Gran or is said not to fit" (
+  scene: Scene,
+  kid: Kid,
+  is_on_belt: Bool,
+  upheavals: List<Upheaval>,
+) {
+  set_time_limit(120s)
+  var piece = scene.song()
+  piece.change(kid, :on_belt(is_on_belt))
+  first = piece.child(kid)
+  var model = Model {
+    speeds: first.routine.speeds,
+    limit: first.limit,
+    tiles: piece.printed().tiles.size,
+    plan: first.plan,
+  }
+
+  for upheaval in upheavals {
+    // A routine that happens to be the proposal counts as a plan from here on.
+    if model.plan is none {
+      model.plan = piece.child(kid).with_implied_plan(piece.belt_steps()).plan
+    }
+
+    match upheaval {
+      :limit(limit) => {
+        piece.change(kid, :limit(limit))
+        model.limit = limit
+        model.speeds = model.speeds.map(pace => Speed(pace.clamp(-limit, limit)))
+      }
+      :round(beats) => {
+        piece.resize(beats)
+        model.speeds = List.filled_by(beats, at => model.speeds.get(at) else 60)
+      }
+      :write(belt) => {
+        piece.rewrite("la ".repeat(belt.tiles()))
+        model.tiles = belt.tiles()
+      }
+      :reload => piece = json.decode<Song>(json.encode(piece))
+    }
+
+    model.replan()
+    now = piece.child(kid)
+    expect now.routine.speeds == model.speeds and now.is_on_belt == is_on_belt
+    expect now.is_plan_waiting(piece.belt_steps()) == not model.fits
+    in_use = model.plan_now() else continue
+    expect now.wish == in_use
+    expect not model.fits or beats_in_step(now.routine, model.tiles, 1).has(in_use.meeting)
+  }
+}
+
+test "a harmony that's only being looked at stays in the fields, and isn't taken up" {
+  var piece = Scene.announcement.song()
+  other = Request { harmony: 80, start: 1, meeting: 5, may_reverse: true }
+  piece.change(:mia, :wish(other))
+  piece.change(:pip, :wish(Request { ..other, harmony: 60, start: 10, meeting: 12 }))
+  piece.resize(8)
+  expect piece.child(:mia).routine.speeds == [90, 90, 90, 90, 30, 30, 0, 60]
+  expect piece.child(:mia).wish == other and piece.child(:pip).plan is none
+}
+
+test "a song that was saved without its plans has them worked out for a new limit or round" {
+  saved = json.encode(Scene.announcement.song()).replace(`"plan":`, `"unknown":`)
+  var piece = json.decode<Song>(saved)
+  piece.change(:mia, :limit(80))
+  piece.change(:mia, :limit(120))
+  piece.resize(8)
+  piece.resize(16)
+  kid = each(Kid.mia, Kid.theo, Kid.juno)
+  expect piece.child(kid) == Scene.announcement.song().child(kid)
+}
