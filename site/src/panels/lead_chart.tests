@@ -35,5 +35,16 @@ test "a child who's out of step drifts further each round" {
 test "a child who only walks never leaves Gran" {
   tab = open_tab("/")
   choose(tab, "Pip")
+  tab.click("On the belt")
   expect tab.texts(css(".ending")) == ["Pip is in step with Gran all the way."]
+}
+
+test "a child who's off the belt is said to be, whatever their routine" {
+  tab = open_tab("/")
+  tab.press_in("Beat 1", "up")
+  for name in ["Pip", "Mia", "Theo"] {
+    choose(tab, name)
+    if tab.is_checked("On the belt") { tab.click("On the belt") }
+    expect tab.texts(css(".ending")) == ["{name} is off the belt."]
+  }
 }
