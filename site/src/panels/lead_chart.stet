@@ -17,6 +17,7 @@ live ending = leads.ending_of(studio.chosen.routine, transport.round, studio.bel
 
 fn ending_text() -> Text {
   name = studio.kid.title
+  if not studio.chosen.is_on_belt { return "{name} is off the belt." }
   match @ending {
     :in_step(0) => "{name} is in step with Gran all the way."
     :in_step(beat) if beat == @beats => "{name} reaches Gran just as this round ends."
