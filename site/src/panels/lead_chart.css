@@ -1,4 +1,4 @@
-.sides { display: grid; align-content: space-between; justify-items: end; color: var(--muted-foreground); font-size: 0.7rem; white-space: nowrap; }
+.sides { display: grid; align-content: space-between; justify-items: end; padding-block: 0.4rem; color: var(--muted-foreground); font-size: 0.7rem; white-space: nowrap; }
 .sides b { color: var(--foreground); font-weight: 400; }
 
 .chart { position: relative; height: 7.5rem; background: var(--well); }
@@ -9,6 +9,25 @@ path, polyline { fill: none; stroke-linejoin: round; vector-effect: non-scaling-
 .other { opacity: 0.5; }
 .offered { stroke: var(--foreground); stroke-width: 2; stroke-dasharray: 4 4; }
 .chosen { stroke-width: 3.5; }
+
+/* These hide a line once it has passed half a lap, but not one that runs along there. */
+.seam {
+  position: absolute;
+  inset-inline: 0;
+  display: grid;
+  place-content: center;
+  height: calc(12.5% - 1px);
+  margin: 0;
+  border: 0 dashed var(--muted-foreground);
+  background: var(--line);
+  color: var(--foreground);
+  font-size: 0.7rem;
+  line-height: 1;
+  white-space: nowrap;
+}
+
+.top { top: 0; border-bottom-width: 1px; }
+.bottom { bottom: 0; border-top-width: 1px; }
 
 .meeting {
   position: absolute;

@@ -10,8 +10,8 @@ import ../state/transport
 live beats = studio.piece.beats
 live half_lap = studio.belt_steps / 2
 
-// The chart shows a little more than half a lap, so that no line runs along its edge.
-live reach = @half_lap * 9 / 8
+// The chart goes past half a lap, to make room for a seam in its top and bottom eighths.
+live reach = @half_lap * 4 / 3
 live others = Kid.all.filter(kid => kid != studio.kid and studio.piece.child(kid).is_on_belt)
 live ending = leads.ending_of(studio.chosen.routine, transport.round, studio.belt_steps)
 
@@ -63,6 +63,8 @@ pub view LeadChart() {
           <g class="offered"><Lines moves={offered} round={0}/></g>
         }
       </svg>
+      <p class="seam top">"half a lap: the same place as the bottom ↓"</p>
+      <p class="seam bottom">"half a lap: the same place as the top ↑"</p>
       if @ending is :in_step(beat) and beat > 0 {
         <div class="meeting" style.left="{(100.0 * F64(beat) / F64(@beats)).round_to(2)}%"></div>
       }

@@ -48,3 +48,19 @@ test "a child who's off the belt is said to be, whatever their routine" {
     expect tab.texts(css(".ending")) == ["{name} is off the belt."]
   }
 }
+
+test "a child who passes half a lap leaves by one seam and comes back by the other" {
+  tab = open_tab("/")
+  choose(tab, "Theo")
+  expect tab.texts(css(".seam"))
+    == ["half a lap: the same place as the bottom ↓", "half a lap: the same place as the top ↑"]
+  expect (tab.attribute(css(".chosen polyline:first-child"), "points") else "").contains(" 8,-240 ")
+  expect (tab.attribute(css(".chosen polyline:last-child"), "points") else "").contains(" 8,240 ")
+
+  // So those points are an eighth of the chart from its top and its bottom.
+  expect tab.attribute(css(".chart svg"), "viewBox") == "0 -320 16 640"
+  chart = tab.bounding_box(css(".chart"))
+  (top, bottom) = (tab.bounding_box(css(".seam.top")), tab.bounding_box(css(".seam.bottom")))
+  expect (top.y + top.height - chart.y - chart.height / 8.0).abs() < 1.5
+  expect (bottom.y - chart.y - chart.height * 7.0 / 8.0).abs() < 1.5
+}
