@@ -1,5 +1,5 @@
 import test_tabs { css, open_tab, role, wait }
-import ./helpers { NoSpeakers, UnopenedSpeakers, belt_print }
+import ./helpers { NoSpeakers, UnopenedSpeakers, belt_print, choose }
 
 with test_tabs, Speakers = UnopenedSpeakers {}
 
@@ -73,4 +73,17 @@ test "while the tempo is being dragged, the walkway keeps the pace of the tape t
   // And these are seven more, at 140.
   wait(3.1s)
   expect tab.texts(css(".clock")) == ["Round 1 · Beat 12 of 16"]
+}
+
+test "on a small laptop, the first scene's planner shows its whole button, whatever it proposes" {
+  set_time_limit(120s)
+  tab = open_tab("/")
+  tab.resize(1366, 768)
+  choose(tab, each("Mia", "Theo", "Juno", "Pip"))
+  tab.type("Speed limit", "2×")
+  for harmony in tab.texts(css(".choices label:first-child option")) {
+    tab.type("Harmony", harmony)
+    button = tab.bounding_box(css(".adopt"))
+    expect button.y + button.height - tab.bounding_box(css(".page")).y <= 768.0
+  }
 }
