@@ -19,6 +19,13 @@ h2 b { color: var(--color); }
 .adopt:enabled:hover { filter: brightness(1.1); }
 .adopt:disabled { border-color: transparent; background: none; color: var(--color); opacity: 1; }
 
+/* On a small laptop, a second row of steps would push the button out of the window. */
+@media (min-width: 70rem) and (max-height: 52rem) {
+  .planner, .answer { gap: 0.4rem; }
+  .steps { flex-wrap: nowrap; }
+  .steps li { padding-block: 0.2rem; line-height: 1.15; }
+}
+
 @media (max-width: 34rem) {
   .choices { grid-template-columns: 1fr 1fr; }
 }

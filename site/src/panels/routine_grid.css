@@ -36,6 +36,11 @@
 .tip { height: 8px; margin-top: -4px; border-radius: 4px; }
 .offered { border: 1.5px dashed var(--foreground); background: none; }
 
+/* On a small laptop, this leaves room for the planner's button. */
+@media (min-width: 70rem) and (max-height: 52rem) {
+  .scale { grid-auto-rows: 0.85rem; line-height: 0.85rem; }
+}
+
 @media (pointer: coarse) {
   .scale { grid-auto-rows: 1.4rem; line-height: 1.4rem; }
 }
