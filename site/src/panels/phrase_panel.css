@@ -7,7 +7,7 @@
 .tune { min-height: 10.5rem; }
 
 .column {
-  container-type: inline-size;
+  container-type: size;
   display: grid;
   grid-template: repeat(7, minmax(0, 1fr)) / minmax(0, 1fr);
   border-right: 1px solid var(--panel);
@@ -18,13 +18,32 @@
 .rest { background-image: none; cursor: default; }
 .current { background-color: #ffffff10; }
 
+/* A syllable shrinks only so far. After that it wraps, and its note grows round its line. */
 .note {
   display: grid;
+  align-self: center;
   place-content: center;
-  margin: 1px 2px;
+  min-height: calc(100% - 2px);
+  margin: 1px clamp(0px, (100cqi - var(--letters) * 1ch - 1px) / 2, 2px);
+  padding: 2px 0;
   overflow: hidden;
   border-radius: 6px;
   background: var(--sign);
   color: var(--night);
-  font: 700 min(135cqi / max(var(--letters), 4), 0.85rem) var(--font-board);
+  font: 700 clamp(0.7rem, 135cqi / max(var(--letters), 4), 0.85rem) / 1 var(--font-board);
+  overflow-wrap: anywhere;
+  text-align: center;
+  text-wrap: balance;
+}
+
+.highest { align-self: start; }
+.lowest { align-self: end; }
+
+/* A column that's too narrow for five letters has them written down it. */
+@container (max-width: 2.25rem) {
+  .note { height: max-content; max-height: 300%; margin: 1px; font-size: 0.75rem; writing-mode: vertical-rl; }
+}
+
+@media (max-width: 34rem) {
+  .tune { min-height: 14rem; }
 }

@@ -114,6 +114,14 @@ view NoteColumn(column: Int, letters: Text) {
       set_note(Cell { column, row: row + moved })
     }
   >
-    <span class="note" style.grid-row="{row + 1}" style.--letters={letters.size}>{letters}</span>
+    <span
+      class="note"
+      class.highest={row == 0}
+      class.lowest={Int(note) == 0}
+      style.grid-row="{row + 1}"
+      style.--letters={letters.size}
+    >
+      {letters}
+    </span>
   </div>
 }
