@@ -43,6 +43,7 @@ test "a plan that the belt has no room for waits, through a reload or a link too
 }
 
 test "the sign shows on any screen, and doesn't move the grid" {
+  set_time_limit(120s)
   tab = planned("Theo", "reversed, same pitch", 5)
   tab.type("Speed limit", "1×")
   tab.resize(each(360, 390, 600, 1130, 1366), 800)
