@@ -1,0 +1,55 @@
+// Songs as they were saved and shared when a child had at most one plan.
+import codec
+import test_tabs { BrowserTab, css, open_blank_tab }
+import ../helpers { UnopenedSpeakers, choose, speeds }
+import ./speakers { Speakers }
+
+with test_tabs, Speakers = UnopenedSpeakers {}
+
+// The announcement in a round of 8, with Mia too slow for her plan.
+const one_plan_each = concat([
+  `{"words":"The moving walkway is ending","timbre":"both","tempo":88,"is_gran_heard":true,`,
+  `"tune":["low_d","g","g","b","b","a","a","g","low_d","g","g","b","b","a","a","g"],`,
+  `"beats":8,"children":[`,
+  `{"routine":{"speeds":[80,80,80,80,80,80,80,80]},"limit":80,"is_on_belt":true,`,
+  `"wish":{"harmony":90,"start":0,"meeting":7,"may_reverse":false},`,
+  `"plan":{"harmony":90,"start":0,"meeting":12,"may_reverse":false}},`,
+  `{"routine":{"speeds":[30,30,30,30,100,100,100,60]},"limit":120,"is_on_belt":true,`,
+  `"wish":{"harmony":30,"start":0,"meeting":7,"may_reverse":false},`,
+  `"plan":{"harmony":30,"start":0,"meeting":12,"may_reverse":false}},`,
+  `{"routine":{"speeds":[0,0,0,0,120,-90,-90,60]},"limit":120,"is_on_belt":true,`,
+  `"wish":{"harmony":120,"start":4,"meeting":7,"may_reverse":true},`,
+  `"plan":{"harmony":120,"start":4,"meeting":12,"may_reverse":true}},`,
+  `{"routine":{"speeds":[60,60,60,60,60,60,60,60]},"limit":90,"is_on_belt":false,`,
+  `"wish":{"harmony":90,"start":0,"meeting":7,"may_reverse":true}}]}`,
+]).utf8_lossy()
+
+type Source = browser | link | earlier_songs
+
+fn opened(saved: Str, source: Source) -> BrowserTab {
+  tab = open_blank_tab()
+  match source {
+    :browser => tab.store(:local, "song", saved)
+    :earlier_songs => tab.store(:local, "shelf", `{"songs":[` + saved + "]}")
+    :link => {}
+  }
+
+  tab.visit(if source == :link { "/#song=" + codec.base64_url(saved) } else { "/" })
+  if source == :earlier_songs {
+    tab.click("Scenes")
+    tab.click(css("[role=menuitem] .title"))
+  }
+
+  tab
+}
+
+test "an old song opens with its routines, and its plans are taken up when they fit" {
+  tab = opened(one_plan_each, each(Source.all))
+  expect speeds(tab) == "80×8" and tab.texts(css(".misfit")) == ["plan doesn't fit"]
+  tab.type("Speed limit", "2×")
+  tab.reload()
+  tab.type("Round", "16 beats")
+  expect speeds(tab) == "90×8 0×4 60×4" and tab.count(css(".misfit")) == 0
+  choose(tab, "Juno")
+  expect speeds(tab) == "0×4 120×7 -120×1 60×4"
+}
