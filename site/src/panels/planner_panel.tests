@@ -92,11 +92,11 @@ test "a plan that relied on a lap is made afresh when the belt gets longer" {
 test "a routine that was changed by hand is left alone when the belt gets longer" {
   tab = open_tab("/")
   choose(tab, "Theo")
-  tab.press_in("Beat 15", "up")
-  tab.press_in("Beat 15", "up")
-  tab.press_in("Beat 16", "down")
+  tab.press_in("Beat 13", "up")
+  tab.press_in("Beat 13", "up")
+  tab.press_in("Beat 14", "down")
   tab.type("Phrase on the belt", "la ".repeat(16))
-  expect speeds(tab) == "30×8 0×4 60×2 75×1 45×1"
+  expect speeds(tab) == "30×8 0×4 75×1 45×1 60×2"
   expect tab.has_text(css(".ending"), "half a lap from Gran")
   tab.click("Give Theo this routine")
   expect speeds(tab) == "30×8 120×4 60×4"

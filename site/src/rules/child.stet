@@ -1,6 +1,7 @@
 // A child, whose routine is always within their speed limit.
 import json { Json }
 import ./planner { Beat, BeltSteps, Proposal, Request }
+import ./plans { covers, fits, in_use, share_a_beat, with_plan }
 import ./routine { Routine, max_beats }
 import ./speed { Limit, Speed, walking }
 
@@ -12,14 +13,42 @@ pub type Child {
   pub readonly limit: Limit,
   // What was last asked of the planner, which the routine may or may not follow.
   pub readonly wish: Request,
-  // The wish that was taken up, until a beat is drawn over. It may go past the end of the round.
-  pub readonly plan: Request? = none,
+  // The wishes that were taken up, until they're replaced, removed or drawn over.
+  pub readonly plans: List<Request> = [],
   pub readonly is_on_belt: Bool,
 }
   claim every speed in @routine.speeds { -@limit <= speed <= @limit }
   claim @wish.meeting < @routine.speeds.size
+  // The plans are in order, and no two share a beat.
+  // allow(slow-guard): no more than twelve can be, so the test of a longer list soon fails.
+  claim every later in 0..@plans.size {
+    every earlier in 0..later { @plans[earlier].meeting < @plans[later].start }
+  }
 
-pub Child is Json
+pub Child is Json {
+  version = 2
+
+  fn upgrade(take old: ChildV1) -> Child {
+    Child {
+      routine: old.routine,
+      limit: old.limit,
+      wish: old.wish,
+      plans: if old.plan is some(plan) { [plan] } else { [] },
+      is_on_belt: old.is_on_belt,
+    }
+  }
+}
+
+// A child as they were saved when they had at most one plan.
+type ChildV1 {
+  routine: Routine,
+  limit: Limit,
+  wish: Request,
+  plan: Request? = none,
+  is_on_belt: Bool,
+} where routine.speeds.all(speed => -limit <= speed <= limit) and wish.meeting < routine.speeds.size
+
+pub ChildV1 is Json
 
 // A child who's waiting beside the belt, and would walk with the grown-up.
 pub fn Child.new(beats: RoundLength, limit: Limit) -> Child {
@@ -45,24 +74,49 @@ pub fn Child.set_on_belt(edit self, is_on_belt: Bool) {
   @is_on_belt = is_on_belt
 }
 
-// Drawing over a beat ends a plan.
-pub spec fn Child.keeps_plan_with_routine(self, before: Child) -> Bool {
-  @plan == if @routine == before.routine { before.plan } else { none }
-}
-
-// Too fast a speed becomes the child's top speed. A beat past the end of the round is ignored.
-pub fn Child.set_speed(edit self, beat: Size, speed: Speed) {
-  claim @routine.beats() == old @routine.beats() and @limit == old @limit and @wish == old @wish
-  claim every at, now in @routine.speeds {
-    now == if at == beat { speed.clamp(-@limit, @limit) } else { (old @routine).speeds[at] }
+// The child with one beat drawn over, which ends the plan that it belonged to.
+pub fn Child.drawn(self, beat: Size, speed: Speed) -> Child {
+  require beat < @routine.beats()
+  claim result == Child { ..self, routine: result.routine, plans: result.plans, is_on_belt: true }
+  claim result.plans == @plans.filter(plan => not covers(plan, beat))
+  claim result.routine.beats() == @routine.beats()
+  claim every at, now in result.routine.speeds {
+    now == if at == beat { speed.clamp(-@limit, @limit) } else { @routine.speeds[at] }
   }
 
-  claim @keeps_plan_with_routine(old self)
+  var speeds = copy @routine.speeds
+  speeds[beat] = within(speed, @limit)
+  kept = @plans.filter(plan => not covers(plan, beat))
+  Child { ..self, routine: Routine { speeds }, plans: kept, is_on_belt: true }
+}
+
+// This child is `before` with a speed drawn on a beat, and the later plans worked out afresh. A
+// beat that's past the end of the round, or has that speed already, ends no plan and changes no
+// other.
+pub spec fn Child.is_redrawn(
+  self,
+  before: Child,
+  beat: Size,
+  speed: Speed,
+  belt_steps: BeltSteps,
+) -> Bool {
+  was = before.routine.speeds.get(beat) else return self == before
+  if was == speed.clamp(-before.limit, before.limit) {
+    return self == Child { ..before, is_on_belt: true }
+  }
+
+  @is_refitted(before.drawn(beat, speed), belt_steps, from: beat)
+}
+
+// Too fast a speed becomes the child's top speed.
+pub fn Child.set_speed(edit self, beat: Size, speed: Speed, belt_steps: BeltSteps) {
+  claim @routine.beats() == old @routine.beats() and @limit == old @limit and @wish == old @wish
+  claim @is_redrawn(old self, beat, speed, belt_steps)
 
   if beat >= @routine.beats() { return }
-  if @routine.speeds[beat] != within(speed, @limit) { @plan = none }
-  @routine.speeds[beat] = within(speed, @limit)
   @is_on_belt = true
+  if @routine.speeds[beat] == within(speed, @limit) { return }
+  self = @drawn(beat, speed).refitted(belt_steps, from: beat)
 }
 
 // The child with another limit, and any beats that would be too fast slowed down.
@@ -71,13 +125,17 @@ pub fn Child.slowed(self, limit: Limit) -> Child {
   claim result.routine.beats() == @routine.beats()
   claim every at, now in result.routine.speeds { now == @routine.speeds[at].clamp(-limit, limit) }
 
-  Child { ..self, limit, routine: Routine { speeds: @routine.speeds.map(it => within(it, limit)) } }
+  Child {
+    ..copy self,
+    limit,
+    routine: Routine { speeds: @routine.speeds.map(it => within(it, limit)) },
+  }
 }
 
 pub fn Child.set_limit(edit self, limit: Limit, belt_steps: BeltSteps) {
-  claim @is_refitted((old self).with_implied_plan(belt_steps).slowed(limit), belt_steps)
+  claim @is_refitted((old self).slowed(limit), belt_steps, from: 0)
 
-  self = @with_implied_plan(belt_steps).slowed(limit).refitted(belt_steps)
+  self = @slowed(limit).refitted(belt_steps)
 }
 
 // The child with their routine cut short, or filled out with walking.
@@ -86,27 +144,31 @@ pub fn Child.resized(self, beats: RoundLength) -> Child {
   claim result.routine.beats() == beats
   claim every at, now in result.routine.speeds { now == (@routine.speeds.get(at) else walking) }
 
-  // A wish that was for the plan still is.
-  claim if @wish == @plan_in_use() and result.plan_in_use() is some(plan) { result.wish == plan }
+  // A wish that was for a plan still is.
+  claim every plan in @plans {
+    if @wish == in_use(plan, @routine.beats()) and in_use(plan, beats) is some(used) {
+      result.wish == used
+    }
+  }
 
   var speeds = copy @routine.speeds
   speeds.truncate(beats)
   speeds.grow_by(beats - speeds.size, walking)
-  asked = if @plan is some(plan) and @wish == fitted(plan, @routine.beats()) { plan } else { @wish }
-  Child { ..self, routine: Routine { speeds }, wish: fitted(asked, beats) }
+  asked = @plans.first_where(plan => fitted(plan, @routine.beats()) == @wish) else @wish
+  Child { ..copy self, routine: Routine { speeds }, wish: fitted(asked, beats) }
 }
 
 pub fn Child.set_round(edit self, beats: RoundLength, belt_steps: BeltSteps) {
   claim @routine.beats() == beats
-  claim @is_refitted((old self).with_implied_plan(belt_steps).resized(beats), belt_steps)
+  claim @is_refitted((old self).resized(beats), belt_steps, from: 0)
 
-  // The harm: the child loses their plan, is put on or off the belt, or has a drawn beat changed.
-  claim @plan == (old self).with_implied_plan(belt_steps).plan and @is_on_belt == old @is_on_belt
+  // The harm: the child loses a plan, is put on or off the belt, or has a drawn beat changed.
+  claim @plans == old @plans and @is_on_belt == old @is_on_belt
   claim every at, now in @routine.speeds {
-    at >= (@plan?.start else beats) or now == ((old @routine).speeds.get(at) else walking)
+    @is_planned(at, from: 0) or now == ((old @routine).speeds.get(at) else walking)
   }
 
-  self = @with_implied_plan(belt_steps).resized(beats).refitted(belt_steps)
+  self = @resized(beats).refitted(belt_steps)
 }
 
 pub fn Child.set_wish(edit self, wish: Request) {
@@ -125,111 +187,133 @@ pub fn Child.proposal(self, belt_steps: BeltSteps) -> Proposal {
   planner.propose(@routine, @wish, @limit, belt_steps)
 }
 
-// What the planner would propose for this child's own routine, wish and limit, unless it refuses.
-pub spec fn Child.planned(self, belt_steps: BeltSteps) -> Routine? {
-  some(planner.propose(@routine, @wish, @limit, belt_steps).routine) catch _ { none }
+// The beat belongs to a plan that starts on `from` or later.
+pub spec fn Child.is_planned(self, beat: Size, from: Size) -> Bool {
+  any plan in @plans { plan.start >= from and covers(plan, beat) }
 }
 
-// This child has taken up the planner's proposal for `before`, or is unchanged if there was none.
+// What the planner makes of a plan, from wherever the beats before it leave this child. There's
+// none if it refuses, or if the round leaves no beat for the harmony.
+pub fn Child.routine_for(self, plan: Request, belt_steps: BeltSteps) -> Routine? {
+  used = try in_use(plan, @routine.beats())
+  some(planner.propose(@routine, used, @limit, belt_steps).routine) catch _ { none }
+}
+
+// The plan's beats are the planner's, and it fits. If there's no room for it, they're as before.
+pub spec fn Child.has_worked_out(
+  self,
+  plan: Request,
+  before: Routine,
+  belt_steps: BeltSteps,
+) -> Bool {
+  proposed = @routine_for(plan, belt_steps)
+  (proposed is none or fits(plan, @routine, belt_steps)) and every beat, speed in @routine.speeds {
+    not covers(plan, beat) or speed == (proposed else before).speeds.get(beat)
+  }
+}
+
+// This child is `before` with each plan that starts on `from` or later worked out afresh, and no
+// other beat changed.
+pub spec fn Child.is_refitted(self, before: Child, belt_steps: BeltSteps, from: Size) -> Bool {
+  self == Child { ..before, routine: @routine }
+    and @routine.beats() == before.routine.beats()
+    and (every beat, speed in @routine.speeds {
+      @is_planned(beat, from: from) or speed == before.routine.speeds[beat]
+    })
+    and every plan in @plans {
+      plan.start < from or @has_worked_out(plan, before.routine, belt_steps)
+    }
+}
+
+// Works out each plan that starts on `from` or later, in order.
+pub fn Child.refitted(self, belt_steps: BeltSteps, from: Size = 0) -> Child {
+  claim result.is_refitted(self, belt_steps, from: from)
+
+  var child = copy self
+  for plan in @plans {
+    if plan.start < from { continue }
+    proposed = child.routine_for(plan, belt_steps) else continue
+    child.routine = child.routine.spliced(proposed, plan.start, plan.meeting + 1)
+  }
+
+  child
+}
+
+// The beat on which the first plan after the wish starts, or the end of the round if that's sooner.
+pub fn Child.start_of_next_plan(self) -> Size {
+  claim @wish.meeting < result <= @routine.beats()
+  claim every plan in @plans { plan.start <= @wish.meeting or plan.start >= result }
+  claim result == @routine.beats() or any plan in @plans { plan.start == result }
+
+  next = @plans.first_where(plan => plan.start > @wish.meeting) else return @routine.beats()
+  min(next.start, @routine.beats())
+}
+
+// The child with their wish among their plans, and the proposal's beats until their next plan.
+pub fn Child.taking_up(self, belt_steps: BeltSteps) -> Child? {
+  claim (result is none) == (@routine_for(@wish, belt_steps) is none)
+  claim if result is some(given) and @routine_for(@wish, belt_steps) is some(proposed) {
+    given == Child { ..self, routine: given.routine, plans: given.plans, is_on_belt: true }
+      and given.plans == with_plan(@plans, @wish)
+      and given.routine.beats() == @routine.beats()
+      and every at, now in given.routine.speeds {
+        now == if at < @start_of_next_plan() { proposed.speeds[at] } else { @routine.speeds[at] }
+      }
+  }
+
+  proposed = try @routine_for(@wish, belt_steps)
+  moves = @routine.spliced(proposed, @wish.start, @start_of_next_plan())
+  Child { ..self, routine: moves, plans: with_plan(@plans, @wish), is_on_belt: true }
+}
+
+// This child has taken up the wish of `before`, and had the later plans worked out afresh. They're
+// unchanged if the planner refused.
 pub spec fn Child.is_replanned(self, before: Child, belt_steps: BeltSteps) -> Bool {
-  plan = before.planned(belt_steps) else return self == before
-  @routine == plan
-    and @is_on_belt
-    and @limit == before.limit
-    and @wish == before.wish
-    and @plan == before.wish
-    and planner.meets_on(@routine, @wish.meeting, belt_steps)
+  given = before.taking_up(belt_steps) else return self == before
+  @is_refitted(given, belt_steps, from: before.wish.meeting) and fits(@wish, @routine, belt_steps)
 }
 
-// The routine is the one that the planner would propose.
+// The child as they'd be if they were given their wish, or as they are if the planner refuses.
+pub fn Child.following_wish(self, belt_steps: BeltSteps) -> Child {
+  claim result.is_replanned(self, belt_steps)
+  claim result.routine.beats() == @routine.beats() and result.limit == @limit
+
+  given = @taking_up(belt_steps) else return self
+  given.refitted(belt_steps, from: @wish.meeting)
+}
+
+// The planner has a routine for the wish, and giving it would change no beat.
+pub fn Child.matches_wish(self, belt_steps: BeltSteps) -> Bool {
+  @routine_for(@wish, belt_steps) is not none and @following_wish(belt_steps).routine == @routine
+}
+
+// The wish is one of the child's plans, and they have just the routine that it would give them.
 pub fn Child.is_following_wish(self, belt_steps: BeltSteps) -> Bool {
-  claim result == (@planned(belt_steps) == @routine)
-
-  proposal = @proposal(belt_steps) catch _ { return false }
-  proposal.routine == @routine
-}
-
-// Takes up the proposed routine, or fails as the planner does.
-pub fn Child.follow_wish(edit self, belt_steps: BeltSteps) {
-  claim @routine.beats() == old @routine.beats() and @limit == old @limit
-  claim if succeeds { planner.meets_on(@routine, @wish.meeting, belt_steps) }
-  claim @is_replanned(old self, belt_steps)
-
-  @routine = @proposal(belt_steps).routine
-  @plan = @wish
-  @is_on_belt = true
+  @plans.any(plan => in_use(plan, @routine.beats()) == @wish) and @matches_wish(belt_steps)
 }
 
 // The page calls a routine that matches the proposal a plan, however it was made. That's all there
-// is to go by in a song that was saved without its plans. Plain walking needs no plan.
+// is to go by in a song that was saved without its plans. Plain walking needs no plan, and it's
+// what a plan that's removed leaves behind.
 pub fn Child.with_implied_plan(self, belt_steps: BeltSteps) -> Child {
-  spec is_implied = @plan is none
-    and @planned(belt_steps) == @routine
-    and any speed in @routine.speeds { speed != walking }
-  claim result == Child { ..self, plan: if is_implied { some(@wish) } else { @plan } }
+  spec is_implied = @matches_wish(belt_steps)
+    and (every plan in @plans { not share_a_beat(plan, @wish) })
+    and any beat in @wish.start..@wish.meeting { @routine.speeds[beat] != walking }
+  claim result == Child { ..self, plans: result.plans }
+  claim result.plans == if is_implied { with_plan(@plans, @wish) } else { @plans }
 
-  if @plan is not none or @routine.speeds.all(speed => speed == walking) { return self }
-  if @is_following_wish(belt_steps) { Child { ..copy self, plan: @wish } } else { self }
-}
-
-// The plan with its meeting no later than the last beat, if that leaves a beat for the harmony.
-pub fn Child.plan_in_use(self) -> Request? {
-  spec last = @routine.beats() - 1
-  claim (result is not none) == (@plan is some(asked) and asked.start < last)
-  claim if result is some(in_use) and @plan is some(asked) {
-    in_use.meeting == min(asked.meeting, last)
-      and in_use.start == asked.start
-      and in_use.harmony == asked.harmony
-      and in_use.may_reverse == asked.may_reverse
+  if @plans.any(plan => share_a_beat(plan, @wish))
+      or @routine.speeds[@wish.start..@wish.meeting].all(speed => speed == walking)
+      or not @matches_wish(belt_steps) {
+    return self
   }
 
-  plan = try @plan
-  if plan.start < @routine.beats() - 1 { fitted(plan, @routine.beats()) } else { none }
-}
-
-// This child has the routine that the plan of `before` calls for, and so meets Gran. If there's no
-// plan, or no room for it, the routine is as it was.
-pub spec fn Child.is_refitted(self, before: Child, belt_steps: BeltSteps) -> Bool {
-  plan = before.plan_in_use() else return self == before
-  proposal = planner.propose(before.routine, plan, before.limit, belt_steps) catch _ {
-    return self == before
-  }
-
-  self == Child { ..before, routine: proposal.routine }
-    and @carries_out(plan, belt_steps)
-    and not @is_plan_waiting(belt_steps)
-}
-
-fn Child.refitted(self, belt_steps: BeltSteps) -> Child {
-  claim result.is_refitted(self, belt_steps)
-
-  plan = @plan_in_use() else return self
-  proposal = planner.propose(@routine, plan, @limit, belt_steps) catch _ { return self }
-  Child { ..self, routine: proposal.routine }
-}
-
-// Works the child's plan out again for a belt of another length.
-pub fn Child.change_belt(edit self, old_steps: BeltSteps, new_steps: BeltSteps) {
-  claim @is_refitted((old self).with_implied_plan(old_steps), new_steps)
-
-  self = @with_implied_plan(old_steps).refitted(new_steps)
+  Child { ..copy self, plans: with_plan(@plans, @wish) }
 }
 
 // The child has a plan that their routine doesn't carry out, since there was no room for it.
 pub fn Child.is_plan_waiting(self, belt_steps: BeltSteps) -> Bool {
-  spec is_carried_out = @plan_in_use() is some(in_use) and @carries_out(in_use, belt_steps)
-  claim result == (@plan is not none and not is_carried_out)
-
-  plan = @plan_in_use() else return @plan is not none
-  @routine.speeds[plan.start] != plan.harmony
-    or @routine.lead_on(plan.meeting, belt_steps) != 0
-    or @routine.speeds[plan.meeting..].any(speed => speed != walking)
-}
-
-// The child takes up the plan's harmony at its start, and is with Gran from its meeting.
-pub spec fn Child.carries_out(self, plan: Request, belt_steps: BeltSteps) -> Bool {
-  planner.meets_on(@routine, plan.meeting, belt_steps)
-    and @routine.speeds[plan.start] == plan.harmony
+  @plans.any(plan => not fits(plan, @routine, belt_steps))
 }
 
 spec fn Child.can_meet_on(self, meeting: Beat, belt_steps: BeltSteps) -> Bool {

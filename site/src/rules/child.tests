@@ -1,6 +1,6 @@
 fn with_speeds(speeds: [Speed], limit: Limit = 120) -> Child {
   var child = Child(RoundLength(speeds.size), limit)
-  for beat, speed in speeds { child.set_speed(beat, speed) }
+  for beat, speed in speeds { child.set_speed(beat, speed, 480) }
   child
 }
 
@@ -24,7 +24,8 @@ test "a shorter round brings the wish in with it, and a longer one adds walking"
 test "a meeting that's too soon has a later one to offer, if the round is long enough" {
   var child = Child(8, 75)
   child.set_wish(Request { harmony: 30, start: 0, meeting: 1, may_reverse: false })
-  expect child.follow_wish(480) fails planner.Refusal.too_soon
+  expect child.proposal(480) fails planner.Refusal.too_soon
+  expect child.following_wish(480) == child
   expect child.later_meeting(480) == 3
   child.set_round(3, 480)
   expect child.later_meeting(480) is none

@@ -45,6 +45,23 @@ pub fn Routine.lead_on(self, beat: Size, belt_steps: Int) -> Int {
   if ahead * 2 > belt_steps { ahead - belt_steps } else { ahead }
 }
 
+// This routine with another's speeds on the beats from `start` until `end`.
+pub fn Routine.spliced(self, other: Routine, start: Size, end: Size) -> Routine {
+  require other.beats() == @beats()
+  claim result.beats() == @beats()
+  claim every at, now in result.speeds {
+    now == if start <= at < end { other.speeds[at] } else { @speeds[at] }
+  }
+
+  Routine {
+    speeds: List.filled_by(@beats(), at => if start <= at < end {
+      other.speeds[at]
+    } else {
+      @speeds[at]
+    }),
+  }
+}
+
 pub fn total(speeds: [Speed]) -> Int { speeds.sum(speed => Int(speed)) }
 
 pub fn moves_of(speeds: [Speed]) -> List<Move> {

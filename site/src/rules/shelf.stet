@@ -11,7 +11,7 @@ pub type Shelf { pub readonly songs: List<Song> = [] }
     every earlier in old @songs { @songs.has(earlier) }
   }
 
-pub Shelf is Json
+pub Shelf is Json { is_saved = true }
 
 pub fn Shelf.new() -> Shelf { Shelf {} }
 

@@ -31,7 +31,8 @@ pub type Song {
   // Every routine fills the round exactly.
   claim every child in @children { child.routine.speeds.size == @beats }
 
-pub Song is Json
+// A link holds a song as it's saved, with the versions of its parts.
+pub Song is Json { is_saved = true }
 
 // Nobody but Gran is on the belt yet.
 pub fn Song.new(words: Words, tune: Tune, beats: RoundLength) -> Song {
@@ -55,8 +56,8 @@ pub fn Song.recording(self) -> Recording {
   Recording { tiles: @printed().tiles, tune: @tune, timbre: @timbre, tempo: @tempo }
 }
 
-// A plan may count on gaining or losing a lap. So if the belt changes length, the children who have
-// one are given it afresh. A routine that was drawn by hand is left alone.
+// A plan may count on gaining or losing a lap. So if the belt changes length, every plan is worked
+// out afresh. Beats that were drawn by hand are left alone.
 pub fn Song.rewrite(edit self, words: Words) {
   claim self == Song { ..old self, words, children: @children }
   claim every kid: Kid {
@@ -66,6 +67,7 @@ pub fn Song.rewrite(edit self, words: Words) {
       @child(kid).is_refitted(
         (old self).child(kid).with_implied_plan((old self).belt_steps()),
         @belt_steps(),
+        from: 0,
       )
     }
   }
@@ -76,10 +78,14 @@ pub fn Song.rewrite(edit self, words: Words) {
   if new_steps == old_steps { return }
   for at, edit child in @children {
     invariant every done in 0..at {
-      @children[done].is_refitted((old @children)[done].with_implied_plan(old_steps), new_steps)
+      @children[done].is_refitted(
+        (old @children)[done].with_implied_plan(old_steps),
+        new_steps,
+        from: 0,
+      )
     }
 
-    child.change_belt(old_steps, new_steps)
+    child = child.with_implied_plan(old_steps).refitted(new_steps)
   }
 }
 
@@ -89,11 +95,16 @@ pub fn Song.resize(edit self, beats: RoundLength) {
     @child(kid).is_refitted(
       (old self).child(kid).with_implied_plan(@belt_steps()).resized(beats),
       @belt_steps(),
+      from: 0,
     )
   }
 
   belt_steps = @belt_steps()
-  for edit child in @children { child.set_round(beats, belt_steps) }
+  for edit child in @children {
+    child = child.with_implied_plan(belt_steps)
+    child.set_round(beats, belt_steps)
+  }
+
   @beats = beats
 }
 
@@ -105,49 +116,56 @@ pub type Change =
   | wish(Request)
   | follow_wish
 
-// A wish that the planner refuses leaves the routine as it was.
+// A wish that the planner refuses leaves the routine as it was. A plan that the routine only
+// implied is written down first, so that it lasts like any other.
 pub fn Song.change(edit self, kid: Kid, change: Change) {
-  spec before = (old self).child(kid)
+  spec before = (old self).child(kid).with_implied_plan((old self).belt_steps())
   claim self == Song { ..old self, children: @children }
   claim every other: Kid { other == kid or @child(other) == (old self).child(other) }
   claim match change {
-    :speed(_, _) => true
+    :speed(beat, speed) => @child(kid).is_redrawn(before, beat, speed, @belt_steps())
     :limit(limit) => @child(kid).limit == limit
-      and @child(kid)
-        .is_refitted(before.with_implied_plan(@belt_steps()).slowed(limit), @belt_steps())
+      and @child(kid).is_refitted(before.slowed(limit), @belt_steps(), from: 0)
     :on_belt(is_on_belt) => @child(kid).is_on_belt == is_on_belt
     :wish(wish) => wish.meeting >= @beats or @child(kid).wish == wish
     :follow_wish => @child(kid).is_replanned(before, @belt_steps())
   }
 
-  // No beat changes unless it was asked to.
-  spec plan_start = before.with_implied_plan((old self).belt_steps()).plan?.start else (old @beats)
+  // No beat changes unless it was asked to, or belongs to a plan that's worked out afresh.
   claim every at, was in before.routine.speeds {
+    now = @child(kid).routine.speeds[at]
     match change {
-      :speed(beat, speed) if beat == at =>
-        @child(kid).routine.speeds[at] == speed.clamp(-before.limit, before.limit)
-      :limit(limit) =>
-        at >= plan_start or @child(kid).routine.speeds[at] == was.clamp(-limit, limit)
-      :follow_wish => true
-      else => @child(kid).routine.speeds[at] == was
+      :speed(beat, speed) if beat == at => now == speed.clamp(-before.limit, before.limit)
+      :speed(beat, _) => now == was or @child(kid).is_planned(at, from: beat)
+      :limit(limit) => now == was.clamp(-limit, limit) or @child(kid).is_planned(at, from: 0)
+      :follow_wish => now == was
+        or before.wish.start <= at < before.start_of_next_plan()
+        or @child(kid).is_planned(at, from: before.wish.meeting)
+      else => now == was
     }
   }
 
-  claim if change is :limit(_) {
-    @child(kid).is_on_belt == before.is_on_belt
-      and (before.plan is none or @child(kid).plan == before.plan)
+  // The harm: a plan ends though it wasn't replaced or drawn over.
+  claim every plan in before.plans {
+    @child(kid).plans.has(plan) or match change {
+      :speed(beat, _) => plan.start <= beat <= plan.meeting
+      :follow_wish => plan.start <= before.wish.meeting and before.wish.start <= plan.meeting
+      else => false
+    }
   }
 
+  claim if change is :limit(_) { @child(kid).is_on_belt == before.is_on_belt }
+  claim if change is :limit(_) | :on_belt(_) | :wish(_) { @child(kid).plans == before.plans }
   claim change is :limit(_) or @child(kid).limit == before.limit
-  claim change is :follow_wish | :limit(_) or @child(kid).keeps_plan_with_routine(before)
 
   belt_steps = @belt_steps()
   edit child = @children[Int(kid)]
+  child = child.with_implied_plan(belt_steps)
   match change {
-    :speed(beat, speed) => child.set_speed(beat, speed)
+    :speed(beat, speed) => child.set_speed(beat, speed, belt_steps)
     :limit(limit) => child.set_limit(limit, belt_steps)
     :on_belt(is_on_belt) => child.set_on_belt(is_on_belt)
     :wish(wish) => child.set_wish(wish)
-    :follow_wish => child.follow_wish(belt_steps) catch _ {}
+    :follow_wish => child = child.following_wish(belt_steps)
   }
 }

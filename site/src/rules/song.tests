@@ -67,9 +67,9 @@ test "a new belt leaves alone a plan that was drawn over, or that's over the lim
 }
 
 test "a song that was saved without its plans still has them worked out for a new belt" {
-  saved = json.encode(Scene.announcement.song()).replace(`"plan":`, `"unknown":`)
+  saved = json.encode(Scene.announcement.song()).replace(`"plans":`, `"unknown":`)
   var piece = json.decode<Song>(saved)
-  expect piece.child(:theo).plan is none
+  expect piece.child(:theo).plans == []
   piece.rewrite("la ".repeat(16))
   expect beats_in_step(piece.child(:theo).routine, 16, 1) == [12, 13, 14, 15]
 }
@@ -167,13 +167,13 @@ test "through any limits, rounds and belts, a child meets Gran or is said not to
     speeds: first.routine.speeds,
     limit: first.limit,
     tiles: piece.printed().tiles.size,
-    plan: first.plan,
+    plan: first.plans.first(),
   }
 
   for upheaval in upheavals {
     // A routine that happens to be the proposal counts as a plan from here on.
     if model.plan is none {
-      model.plan = piece.child(kid).with_implied_plan(piece.belt_steps()).plan
+      model.plan = piece.child(kid).with_implied_plan(piece.belt_steps()).plans.first()
     }
 
     match upheaval {
@@ -210,11 +210,11 @@ test "a harmony that's only being looked at stays in the fields, and isn't taken
   piece.change(:pip, :wish(Request { ..other, harmony: 60, start: 10, meeting: 12 }))
   piece.resize(8)
   expect piece.child(:mia).routine.speeds == [90, 90, 90, 90, 30, 30, 0, 60]
-  expect piece.child(:mia).wish == other and piece.child(:pip).plan is none
+  expect piece.child(:mia).wish == other and piece.child(:pip).plans == []
 }
 
 test "a song that was saved without its plans has them worked out for a new limit or round" {
-  saved = json.encode(Scene.announcement.song()).replace(`"plan":`, `"unknown":`)
+  saved = json.encode(Scene.announcement.song()).replace(`"plans":`, `"unknown":`)
   var piece = json.decode<Song>(saved)
   piece.change(:mia, :limit(80))
   piece.change(:mia, :limit(120))

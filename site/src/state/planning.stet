@@ -7,12 +7,11 @@ pub type Answer = proposed(Proposal) | refused(Refusal)
 
 pub live answer = ask()
 
-// A child whose plan doesn't fit can always be given another, even one that has the same beats.
-live is_settled = studio.chosen.is_on_belt and not studio.chosen.is_plan_waiting(studio.belt_steps)
+live is_settled = studio.chosen.is_on_belt and studio.chosen.is_following_wish(studio.belt_steps)
 
-// The proposed routine, unless the child is already following it.
+// The routine that the wish would give the child, unless they're already following it.
 pub live on_offer: Routine? = match @answer {
-  :proposed(it) if it.routine != studio.chosen.routine or not @is_settled => it.routine
+  :proposed(_) if not @is_settled => studio.chosen.following_wish(studio.belt_steps).routine
   else => none
 }
 

@@ -14,7 +14,7 @@ var gesture: Gesture? = none
 
 // The child whose routine is on show.
 pub var kid = Kid.mia
-pub live chosen = @piece.child(@kid)
+pub live chosen = @piece.child(@kid).with_implied_plan(@belt_steps)
 
 pub live printed = @piece.printed()
 pub live belt_steps = @piece.belt_steps()

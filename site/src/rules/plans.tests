@@ -1,0 +1,84 @@
+import json
+import ./routine
+import ./scenes { Scene }
+import ./song { Song }
+
+const fifth = Request { harmony: 90, start: 0, meeting: 6, may_reverse: false }
+const octave = Request { harmony: 30, start: 8, meeting: 14, may_reverse: false }
+
+fn give(edit piece: Song, plan: Request) {
+  piece.change(:mia, :wish(plan))
+  piece.change(:mia, :follow_wish)
+}
+
+fn with_both() -> Song {
+  var piece = Scene.empty.song()
+  for plan in [fifth, octave] { give(edit piece, plan) }
+  piece
+}
+
+// Mia's routine, as runs of a speed.
+fn runs(piece: Song) -> Text {
+  routine.moves_of(piece.child(:mia).routine.speeds).map(it => "{it.speed}×{it.beats}").join(" ")
+}
+
+fn waiting(piece: Song) -> List<Request> {
+  mia = piece.child(:mia)
+  mia.plans.filter(plan => not fits(plan, mia.routine, piece.belt_steps()))
+}
+
+test "two plans make the same routine, whichever is given first" {
+  var piece = Scene.empty.song()
+  for plan in each([fifth, octave], [octave, fifth]) { give(edit piece, plan) }
+  expect runs(piece) == "90×4 0×2 60×2 30×4 120×2 60×2"
+  expect piece.child(:mia).plans == [fifth, octave]
+}
+
+test "a plan that waits doesn't hold up a later one" {
+  var piece = with_both()
+  piece.change(:mia, :limit(80))
+  expect runs(piece) == "80×4 0×2 60×2 30×1 74×5 60×2" and waiting(piece) == [fifth]
+  piece.change(:mia, :limit(120))
+  expect piece == with_both()
+}
+
+test "a short round brings the last meeting forward, and a plan that's beyond it waits" {
+  var piece = with_both()
+  piece.resize(12)
+  expect runs(piece) == "90×4 0×2 60×2 30×2 120×1 60×1" and waiting(piece) == []
+  piece.resize(8)
+  expect runs(piece) == "90×4 0×2 60×2" and waiting(piece) == [octave]
+  piece.resize(16)
+  expect piece.child(:mia) == with_both().child(:mia)
+}
+
+test "drawing ends only the plan that's drawn over, from its start through its meeting" {
+  var piece = with_both()
+  (beat, left) = each((0, octave), (6, octave), (8, fifth), (14, fifth))
+  piece.change(:mia, :speed(Size(beat), -60))
+  expect piece.child(:mia).plans == [left] and waiting(piece) == []
+}
+
+test "drawing the speed that a beat already has ends no plan" {
+  var piece = with_both()
+  piece.change(:mia, :speed(0, 90))
+  expect piece == with_both()
+}
+
+test "a plan that's given leaves the beats after the next plan, and those of one that waits" {
+  var piece = with_both()
+  piece.change(:mia, :speed(7, 0))
+  piece.change(:mia, :speed(15, 0))
+  piece.change(:mia, :limit(60))
+
+  // The second plan fits by losing a lap, which it can't once the first has her in step.
+  expect runs(piece) == "60×4 0×2 60×1 0×1 30×2 0×4 60×1 0×1"
+  give(edit piece, Request { harmony: 60, start: 0, meeting: 2, may_reverse: false })
+  expect runs(piece) == "60×8 30×2 0×4 60×1 0×1" and waiting(piece) == [octave]
+}
+
+test "a saved child whose plans share a beat isn't read" {
+  saved = json.encode(with_both())
+  expect json.try_decode<Song>(saved) == with_both()
+  expect json.try_decode<Song>(saved.replace(`"meeting":6`, `"meeting":8`)) is none
+}
