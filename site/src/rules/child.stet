@@ -282,6 +282,33 @@ pub fn Child.following_wish(self, belt_steps: BeltSteps) -> Child {
   given.refitted(belt_steps, from: @wish.meeting)
 }
 
+// The child without a plan, walking on the beats that it had.
+pub fn Child.without(self, removed: Request) -> Child {
+  claim result == Child { ..self, routine: result.routine, plans: result.plans }
+  claim result.plans == @plans.filter(plan => plan != removed)
+  claim result.routine.beats() == @routine.beats()
+  claim every at, now in result.routine.speeds {
+    now == if covers(removed, at) { walking } else { @routine.speeds[at] }
+  }
+
+  walk = Routine { speeds: List.filled(@routine.beats(), walking) }
+  moves = @routine.spliced(walk, removed.start, removed.meeting + 1)
+  Child { ..self, routine: moves, plans: @plans.filter(plan => plan != removed) }
+}
+
+// A plan that the child doesn't have is ignored.
+pub fn Child.remove_plan(edit self, removed: Request, belt_steps: BeltSteps) {
+  claim if (old @plans).has(removed) {
+    @is_refitted((old self).without(removed), belt_steps, from: removed.meeting)
+  } else {
+    self == old self
+  }
+
+  if @plans.has(removed) {
+    self = @without(removed).refitted(belt_steps, from: removed.meeting)
+  }
+}
+
 // The planner has a routine for the wish, and giving it would change no beat.
 pub fn Child.matches_wish(self, belt_steps: BeltSteps) -> Bool {
   @routine_for(@wish, belt_steps) is not none and @following_wish(belt_steps).routine == @routine

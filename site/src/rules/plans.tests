@@ -77,6 +77,25 @@ test "a plan that's given leaves the beats after the next plan, and those of one
   expect runs(piece) == "60×8 30×2 0×4 60×1 0×1" and waiting(piece) == [octave]
 }
 
+test "removing a plan turns its beats to walking, and the later ones are worked out afresh" {
+  var piece = with_both()
+  piece.change(:mia, :limit(80))
+  piece.change(:mia, :remove_plan(fifth))
+  expect runs(piece) == "60×8 30×2 75×4 60×2" and piece.child(:mia).plans == [octave]
+}
+
+test "a plan that's removed stays away, even if its beats were all walking" {
+  var piece = Scene.empty.song()
+  piece.change(:mia, :speed(0, 120))
+  piece.change(:mia, :speed(1, 0))
+  unison = Request { harmony: 60, start: 4, meeting: 8, may_reverse: false }
+  give(edit piece, unison)
+  expect piece.child(:mia).plans == [unison]
+  piece.change(:mia, :remove_plan(unison))
+  piece.change(:mia, :limit(90))
+  expect piece.child(:mia).plans == [] and runs(piece) == "90×1 0×1 60×14"
+}
+
 test "a saved child whose plans share a beat isn't read" {
   saved = json.encode(with_both())
   expect json.try_decode<Song>(saved) == with_both()

@@ -115,6 +115,7 @@ pub type Change =
   | on_belt(Bool)
   | wish(Request)
   | follow_wish
+  | remove_plan(Request)
 
 // A wish that the planner refuses leaves the routine as it was. A plan that the routine only
 // implied is written down first, so that it lasts like any other.
@@ -129,6 +130,8 @@ pub fn Song.change(edit self, kid: Kid, change: Change) {
     :on_belt(is_on_belt) => @child(kid).is_on_belt == is_on_belt
     :wish(wish) => wish.meeting >= @beats or @child(kid).wish == wish
     :follow_wish => @child(kid).is_replanned(before, @belt_steps())
+    :remove_plan(plan) => not before.plans.has(plan)
+      or @child(kid).is_refitted(before.without(plan), @belt_steps(), from: plan.meeting)
   }
 
   // No beat changes unless it was asked to, or belongs to a plan that's worked out afresh.
@@ -141,20 +144,23 @@ pub fn Song.change(edit self, kid: Kid, change: Change) {
       :follow_wish => now == was
         or before.wish.start <= at < before.start_of_next_plan()
         or @child(kid).is_planned(at, from: before.wish.meeting)
+      :remove_plan(plan) if before.plans.has(plan) and plan.start <= at <= plan.meeting => now == 60
+      :remove_plan(plan) => now == was or @child(kid).is_planned(at, from: plan.meeting)
       else => now == was
     }
   }
 
-  // The harm: a plan ends though it wasn't replaced or drawn over.
+  // The harm: a plan ends though it wasn't replaced, removed or drawn over.
   claim every plan in before.plans {
     @child(kid).plans.has(plan) or match change {
       :speed(beat, _) => plan.start <= beat <= plan.meeting
       :follow_wish => plan.start <= before.wish.meeting and before.wish.start <= plan.meeting
+      :remove_plan(removed) => plan == removed
       else => false
     }
   }
 
-  claim if change is :limit(_) { @child(kid).is_on_belt == before.is_on_belt }
+  claim if change is :limit(_) | :remove_plan(_) { @child(kid).is_on_belt == before.is_on_belt }
   claim if change is :limit(_) | :on_belt(_) | :wish(_) { @child(kid).plans == before.plans }
   claim change is :limit(_) or @child(kid).limit == before.limit
 
@@ -167,5 +173,6 @@ pub fn Song.change(edit self, kid: Kid, change: Change) {
     :on_belt(is_on_belt) => child.set_on_belt(is_on_belt)
     :wish(wish) => child.set_wish(wish)
     :follow_wish => child = child.following_wish(belt_steps)
+    :remove_plan(plan) => child.remove_plan(plan, belt_steps)
   }
 }

@@ -34,8 +34,9 @@ pub fn surprise(edit piece: Song, seed: u64) {
     }
 
     start = Beat(order * meeting / 7)
-    for beat in 0..start { piece.change(kid, :speed(Size(beat), riding)) }
     piece.change(kid, :wish(Request { harmony: harmony.speed, start, meeting, may_reverse: true }))
+    for plan in piece.child(kid).plans.reversed() { piece.change(kid, :remove_plan(plan)) }
+    for beat in 0..start { piece.change(kid, :speed(Size(beat), riding)) }
     piece.change(kid, :follow_wish)
 
     // A child who's too slow to get back from that walks with Gran, which can always be done.

@@ -24,3 +24,20 @@ test "everyone meets Gran after a surprise, whatever their limit, the belt and t
     expect child.routine.speeds[meeting..].all(pace => pace == 60)
   }
 }
+
+test "a surprise replaces every plan, even those after its meeting or beyond the round" {
+  var piece = Song("la", List.filled(16, Note.g), 24)
+  for start in 0..24 by 2 {
+    wish = Request { harmony: 60, start: Beat(start), meeting: Beat(start + 1), may_reverse: true }
+    piece.change(:pip, :wish(wish))
+    piece.change(:pip, :follow_wish)
+  }
+
+  expect piece.child(:pip).plans.size == 12
+  piece.resize(each(8, 24))
+  surprise(edit piece, each(1, 2, 3))
+  for kid in Kid.all {
+    child = piece.child(kid)
+    expect child.plans == [child.wish] and child.wish.meeting == piece.beats * 7 / 8
+  }
+}
