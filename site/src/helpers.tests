@@ -1,5 +1,5 @@
 // What the page tests share. test/heard_as_shown.py is the test that runs the audio thread.
-import test_tabs { BrowserTab, css }
+import test_tabs { BrowserTab, css, open_tab }
 import ./state/speakers { Speakers }
 
 // These never get as far as playing, so the page keeps time by itself.
@@ -42,6 +42,38 @@ pub fn speeds(tab: BrowserTab) -> Text {
   }
 
   runs.map(((speed, beats)) => "{speed}×{beats}").join(" ")
+}
+
+pub fn ask_for(tab: BrowserTab, harmony: Str, start: Int, meeting: Int) {
+  tab.type("Harmony", harmony)
+  tab.type("From beat", "{start}")
+  tab.type("Meet on beat", "{meeting}")
+  tab.type("Way back", "forward only")
+}
+
+pub fn give(tab: BrowserTab, harmony: Str, start: Int, meeting: Int) {
+  ask_for(tab, harmony, start, meeting)
+  tab.click(css(".adopt"))
+}
+
+pub fn open_just_gran() -> BrowserTab {
+  tab = open_tab("/")
+  tab.click("Scenes")
+  tab.click("Just Gran")
+  tab
+}
+
+// Mia meets Gran on beats 7 and 15.
+pub fn open_with_two_plans() -> BrowserTab {
+  tab = open_just_gran()
+  give(tab, "a fifth up", 1, 7)
+  give(tab, "an octave down", 9, 15)
+  tab
+}
+
+pub fn listed_plans(tab: BrowserTab) -> List<Text> {
+  lines = tab.texts(css(".plan .choose"))
+  lines.map(line => line.words().list().map(word => word.utf8_lossy()).join(" "))
 }
 
 // The value of one property in an element's own style.

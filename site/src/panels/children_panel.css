@@ -23,6 +23,10 @@
 .settings p { margin: 0 auto 0 0; }
 .settings b { color: var(--color); }
 
+@media (min-width: 70rem) and (max-height: 52rem) {
+  .tools { gap: 0.3rem; padding-top: 0.3rem; }
+}
+
 @media (max-width: 34rem) {
   .tools { padding-inline: 0.5rem; }
   .kid { padding-inline: 0.5rem; }

@@ -5,6 +5,7 @@ import ../rules/speed { Gait, Limit, ratio_text, sound_text, walking }
 import ../state/studio
 import ../state/walkers
 import ./lead_chart { LeadChart }
+import ./plan_list { PlanList }
 import ./planner_panel { PlannerPanel }
 import ./routine_grid { RoutineGrid }
 
@@ -45,6 +46,7 @@ pub view ChildrenPanel() {
       <Settings/>
       <RoutineGrid/>
       <LeadChart/>
+      <PlanList/>
       <PlannerPanel/>
     </tabs.Panel>
   </section>

@@ -42,6 +42,13 @@ path, polyline { fill: none; stroke-linejoin: round; vector-effect: non-scaling-
 
 .ending { grid-column: 2; margin: 0.3rem 0 0; color: var(--muted-foreground); font-size: 0.8rem; }
 
+/* On a small laptop, this leaves room for the plans and the planner's button. */
+@media (min-width: 70rem) and (max-height: 52rem) {
+  .chart { height: 6rem; }
+  .sides { padding-block: 0.2rem; }
+  .ending { margin-top: 0.15rem; line-height: 1.2; }
+}
+
 @media (max-width: 34rem) {
   .long { display: none; }
 }

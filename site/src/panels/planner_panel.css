@@ -21,7 +21,8 @@ h2 b { color: var(--color); }
 
 /* On a small laptop, a second row of steps would push the button out of the window. */
 @media (min-width: 70rem) and (max-height: 52rem) {
-  .planner, .answer { gap: 0.4rem; }
+  .planner, .answer { gap: 0.3rem; }
+  .planner { padding-top: 0.3rem; }
   .steps { flex-wrap: nowrap; }
   .steps li { padding-block: 0.2rem; line-height: 1.15; }
 }

@@ -1,7 +1,7 @@
 // Songs as they were saved and shared when a child had at most one plan.
 import codec
 import test_tabs { BrowserTab, css, open_blank_tab }
-import ../helpers { UnopenedSpeakers, choose, speeds }
+import ../helpers { UnopenedSpeakers, choose, listed_plans, speeds }
 import ./speakers { Speakers }
 
 with test_tabs, Speakers = UnopenedSpeakers {}
@@ -46,10 +46,23 @@ fn opened(saved: Str, source: Source) -> BrowserTab {
 test "an old song opens with its routines, and its plans are taken up when they fit" {
   tab = opened(one_plan_each, each(Source.all))
   expect speeds(tab) == "80×8" and tab.texts(css(".misfit")) == ["plan doesn't fit"]
+  expect listed_plans(tab) == ["1. a fifth up from 1, meeting on 8 doesn't fit"]
   tab.type("Speed limit", "2×")
   tab.reload()
   tab.type("Round", "16 beats")
   expect speeds(tab) == "90×8 0×4 60×4" and tab.count(css(".misfit")) == 0
   choose(tab, "Juno")
   expect speeds(tab) == "0×4 120×7 -120×1 60×4"
+}
+
+test "a song from before plans were saved lists those that its routines follow, and keeps them" {
+  tab = opened(one_plan_each.replace(`"plan":`, `"unknown":`), each(Source.all))
+  expect speeds(tab) == "80×8" and listed_plans(tab) == []
+  choose(tab, "Juno")
+  expect speeds(tab) == "0×4 120×1 -90×2 60×1"
+  expect listed_plans(tab) == ["1. an octave up from 5, meeting on 8"]
+  tab.type("Harmony", "a fifth up")
+  tab.reload()
+  choose(tab, "Juno")
+  expect listed_plans(tab) == ["1. an octave up from 5, meeting on 8"]
 }
