@@ -1,5 +1,5 @@
 import test_tabs { css, open_tab, role, wait }
-import ./helpers { NoSpeakers, UnopenedSpeakers, ask_for, belt_print, choose, open_with_two_plans }
+import ./helpers { NoSpeakers, UnopenedSpeakers, fill_in, belt_print, choose, open_with_two_plans }
 
 with test_tabs, Speakers = UnopenedSpeakers {}
 
@@ -97,7 +97,7 @@ test "on a small laptop, the planner shows its whole button below two plans" {
   tab.press_in("Beat 16", "up")
   for harmony in ["a major third up", "a minor third up", "reversed, an octave down"] {
     for (start, meeting) in [(3, 8), (2, 12), (4, 15)] {
-      ask_for(tab, harmony, start, meeting)
+      fill_in(tab, harmony, start, meeting)
       tab.type("Way back", "may run backward")
       button = tab.bounding_box(css(".adopt"))
       expect button.y + button.height - tab.bounding_box(css(".page")).y <= 768.0

@@ -44,7 +44,7 @@ pub fn speeds(tab: BrowserTab) -> Text {
   runs.map(((speed, beats)) => "{speed}×{beats}").join(" ")
 }
 
-pub fn ask_for(tab: BrowserTab, harmony: Str, start: Int, meeting: Int) {
+pub fn fill_in(tab: BrowserTab, harmony: Str, start: Int, meeting: Int) {
   tab.type("Harmony", harmony)
   tab.type("From beat", "{start}")
   tab.type("Meet on beat", "{meeting}")
@@ -52,7 +52,7 @@ pub fn ask_for(tab: BrowserTab, harmony: Str, start: Int, meeting: Int) {
 }
 
 pub fn give(tab: BrowserTab, harmony: Str, start: Int, meeting: Int) {
-  ask_for(tab, harmony, start, meeting)
+  fill_in(tab, harmony, start, meeting)
   tab.click(css(".adopt"))
 }
 

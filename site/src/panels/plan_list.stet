@@ -7,7 +7,7 @@ import ../state/studio
 
 // Such as "from 1, meeting on 7". A plan that the round has no beat for has the meeting it asked
 // for.
-pub fn timing_text(plan: Request) -> Text {
+fn timing_text(plan: Request) -> Text {
   used = in_use(plan, studio.piece.beats) else plan
   "from {used.start + 1}, meeting on {used.meeting + 1}"
 }

@@ -15,6 +15,10 @@ h2 b { color: var(--color); }
 .steps small { color: var(--muted-foreground); font-size: 0.7rem; }
 .steps .harmony { box-shadow: inset 3px 0 var(--color); }
 
+.decision { display: flex; flex-wrap: wrap; align-items: start; gap: 0.3rem 0.7rem; width: 100%; }
+.decision p { flex: 1 1 16rem; align-self: center; color: var(--muted-foreground); font-size: 0.75rem; line-height: 1.25; }
+.replaces { color: var(--sign); }
+
 .adopt:enabled { border-color: var(--color); background: var(--color); color: var(--night); font-weight: 600; }
 .adopt:enabled:hover { filter: brightness(1.1); }
 .adopt:disabled { border-color: transparent; background: none; color: var(--color); opacity: 1; }

@@ -1,10 +1,12 @@
 // Where someone chooses a harmony and a meeting beat, and is offered a routine.
 import icons { Icon }
 import ../rules/planner { Beat, Proposal, Refusal, Request }
+import ../rules/plans { share_a_beat }
 import ../rules/routine { Move, moves_of }
 import ../rules/speed { Gait, Limit, Speed, ratio_text, riding, sound_text, verb }
 import ../state/planning
 import ../state/studio
+import ./wording { list_text }
 
 type Way = any_way | forward_only
 
@@ -27,7 +29,8 @@ fn set_meeting(meeting: Beat) {
   ask_for(Request { ..@wish, meeting, start: min(@wish.start, meeting - 1) })
 }
 
-fn steps_of(proposal: Proposal, request: Request) -> List<Step> {
+// The steps as far as the beat `end`, on which the next plan or the next round starts.
+fn steps_of(proposal: Proposal, request: Request, end: Size) -> List<Step> {
   speeds = proposal.routine.speeds
   harmony_end = request.start + proposal.harmony_beats
   moves =
@@ -48,7 +51,7 @@ fn steps_of(proposal: Proposal, request: Request) -> List<Step> {
     first += move.beats
   }
 
-  steps.push(Step { first, beats: speeds.size - first, doing: "walk with Gran", effect: "in step" })
+  steps.push(Step { first, beats: end - first, doing: "walk with Gran", effect: "in step" })
   steps
 }
 
@@ -59,6 +62,16 @@ fn doing(move: Move) -> Text {
 
 fn Step.span(self) -> Text {
   if @beats == 1 { "Beat {@first + 1}" } else { "Beats {@first + 1}–{@first + @beats}" }
+}
+
+// The plans that the wish would replace, by their numbers in the list.
+fn replaced_plans() -> List<Text> {
+  var names = List<Text>()
+  for at, plan in studio.chosen.plans {
+    if share_a_beat(plan, @wish) { names.push("plan {at + 1} ({sound_text(plan.harmony)})") }
+  }
+
+  names
 }
 
 pub view PlannerPanel() {
@@ -111,7 +124,7 @@ view Choices() {
 
 view Offer(proposal: Proposal) {
   <ol class="steps">
-    for step in steps_of(proposal, @wish) {
+    for step in steps_of(proposal, @wish, studio.chosen.start_of_next_plan()) {
       <li class.harmony={step.first == @wish.start}>
         <small>{step.span()}</small>
         <b>{step.doing}</b>
@@ -119,19 +132,36 @@ view Offer(proposal: Proposal) {
       </li>
     }
   </ol>
-  <button
-    class="adopt"
-    disabled={planning.on_offer is none}
-    on.click={studio.change_child(:follow_wish)}
-  >
-    if planning.on_offer is none {
-      <Icon name={icons.check}/>
-      "{studio.kid.title} is doing this"
-    } else {
-      <Icon name={icons.footprints}/>
-      "Give {studio.kid.title} this routine"
-    }
-  </button>
+  <div class="decision">
+    <button
+      class="adopt"
+      aria-describedby="consequences"
+      disabled={planning.on_offer is none}
+      on.click={studio.change_child(:follow_wish)}
+    >
+      if planning.on_offer is none {
+        <Icon name={icons.check}/>
+        "{studio.kid.title} is doing this"
+      } else {
+        <Icon name={icons.footprints}/>
+        "Give {studio.kid.title} this routine"
+      }
+    </button>
+    <p id="consequences">
+      if planning.on_offer is not none { <Consequences/> }
+    </p>
+  </div>
+}
+
+view Consequences() {
+  replaced = replaced_plans()
+
+  if not replaced.is_empty() {
+    <span class="replaces">"Replaces {list_text(replaced)}."</span>" "
+  }
+  if studio.chosen.start_of_next_plan() < studio.piece.beats {
+    "Later plans are worked out afresh."
+  }
 }
 
 view Apology(refusal: Refusal) {

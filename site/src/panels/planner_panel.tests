@@ -1,5 +1,5 @@
 import test_tabs { BrowserTab, css, open_tab }
-import ../helpers { UnopenedSpeakers, choose, speeds }
+import ../helpers { UnopenedSpeakers, fill_in, choose, listed_plans, open_with_two_plans, speeds }
 import ../state/speakers { Speakers }
 
 with test_tabs, Speakers = UnopenedSpeakers {}
@@ -149,4 +149,29 @@ test "a refusal names backward if that's all that stands in the way, and never i
     expect any_way.all(it => not it.contains("backward"))
     if any_way.is_empty() { expect forward_only.all(it => it.contains("backward")) }
   }
+}
+
+test "an offer names the plans that share a beat with it, and takes their place" {
+  tab = open_with_two_plans()
+  expect tab.count(css(".replaces")) == 0
+  fill_in(tab, "an octave up", 7, 11)
+  expect tab.texts(css(".replaces"))
+    == ["Replaces plan 1 (a fifth up) and plan 2 (an octave down)."]
+  tab.click("Give Mia this routine")
+  expect speeds(tab) == "90×4 0×2 120×2 0×2 60×6"
+  expect listed_plans(tab) == ["1. an octave up from 7, meeting on 11"]
+}
+
+test "an offer walks only until the next plan, and leaves that one be" {
+  tab = open_with_two_plans()
+  fill_in(tab, "an octave up", 1, 5)
+  expect plan(tab).last() == "Beats 5–8: walk with Gran: in step"
+  expect tab.texts(css("#consequences"))
+    == ["Replaces plan 1 (a fifth up). Later plans are worked out afresh."]
+  tab.click("Give Mia this routine")
+  expect speeds(tab) == "120×2 0×2 60×4 30×4 120×2 60×2"
+  fill_in(tab, "same pitch", 6, 8)
+  expect tab.count(css(".replaces")) == 0
+  tab.click("Give Mia this routine")
+  expect listed_plans(tab).size == 3
 }
