@@ -35,8 +35,8 @@ pub view ChildrenPanel() {
       view label(kid) {
         <span class="kid {kid.name}">
           <b>{kid.title}</b>
-          if studio.piece.child(kid).is_plan_waiting(studio.belt_steps) {
-            <small class="misfit">"plan doesn't fit"</small>
+          if studio.piece.child(kid).warning(studio.belt_steps) is some(warning) {
+            <small class="misfit">{warning.text}</small>
           }
           <small class="doing" aria-hidden="true">{doing_now(kid)}</small>
         </span>

@@ -75,6 +75,25 @@ test "drawing between plans ends neither, and drawing over one ends it alone" {
   expect listed_plans(tab) == ["1. an octave down from 9, meeting on 15"]
 }
 
+test "a round that ends out of step says that the meetings drift, whoever is chosen" {
+  tab = open_with_two_plans()
+  draw_ride(tab, 16)
+  expect listed_plans(tab) == [fifth, octave] and tab.has_text(css(".ending"), " 1 beat behind")
+  choose(tab, "Theo")
+  expect signs(tab) == ["meetings drift"]
+
+  // Theo drifts too, but has no meetings.
+  draw_ride(tab, 16)
+  expect tab.count(css(".misfit")) == 1
+  choose(tab, "Mia")
+  tab.type("Speed limit", "1⅓×")
+  expect signs(tab) == ["plan doesn't fit"]
+  tab.type("Speed limit", "1½×")
+  expect speeds(tab) == "90×4 0×2 60×2 30×3 90×3 60×1 0×1" and signs(tab) == ["meetings drift"]
+  draw_walk(tab, 16)
+  expect signs(tab) == [] and listed_plans(tab) == [fifth, octave]
+}
+
 test "a plan can be removed, chosen, or replaced by a surprise" {
   tab = open_with_two_plans()
   tab.click("Remove plan 1")

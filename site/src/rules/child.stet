@@ -8,6 +8,11 @@ import ./speed { Limit, Speed, walking }
 // The number of beats in a round. A meeting needs one beat before it.
 pub type RoundLength = Int where 2 <= it <= max_beats
 
+pub table Warning | text: Str {
+  misfit | "plan doesn't fit"
+  drift | "meetings drift"
+}
+
 pub type Child {
   pub readonly routine: Routine,
   pub readonly limit: Limit,
@@ -338,9 +343,17 @@ pub fn Child.with_implied_plan(self, belt_steps: BeltSteps) -> Child {
   Child { ..copy self, plans: with_plan(@plans, @wish) }
 }
 
-// The child has a plan that their routine doesn't carry out, since there was no room for it.
-pub fn Child.is_plan_waiting(self, belt_steps: BeltSteps) -> Bool {
-  @plans.any(plan => not fits(plan, @routine, belt_steps))
+// Why the child may miss a meeting. Either there was no room for one of their plans, or the round
+// ends out of step, and so the next begins somewhere that the plans didn't count on.
+pub fn Child.warning(self, belt_steps: BeltSteps) -> Warning? {
+  spec all_fit = every plan in @plans { fits(plan, @routine, belt_steps) }
+  spec ends_in_step = planner.is_in_step(@routine, @routine.beats(), belt_steps)
+  claim (result == :misfit) == not all_fit
+  claim (result == :drift) == (all_fit and @plans.size > 0 and not ends_in_step)
+
+  if @plans.any(plan => not fits(plan, @routine, belt_steps)) { return :misfit }
+  if @plans.is_empty() or @routine.lead_on(@routine.beats(), belt_steps) == 0 { return none }
+  :drift
 }
 
 spec fn Child.can_meet_on(self, meeting: Beat, belt_steps: BeltSteps) -> Bool {

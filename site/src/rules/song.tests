@@ -196,7 +196,7 @@ test "through any limits, rounds and belts, a child meets Gran or is said not to
     model.replan()
     now = piece.child(kid)
     expect now.routine.speeds == model.speeds and now.is_on_belt == is_on_belt
-    expect now.is_plan_waiting(piece.belt_steps()) == not model.fits
+    expect (now.warning(piece.belt_steps()) == :misfit) == not model.fits
     in_use = model.plan_now() else continue
     expect now.wish == in_use
     expect not model.fits or beats_in_step(now.routine, model.tiles, 1).has(in_use.meeting)
