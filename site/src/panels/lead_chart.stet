@@ -15,6 +15,9 @@ live reach = @half_lap * 4 / 3
 live others = Kid.all.filter(kid => kid != studio.kid and studio.piece.child(kid).is_on_belt)
 live ending = leads.ending_of(studio.chosen.routine, transport.round, studio.belt_steps)
 
+live meetings =
+  leads.meetings_in(studio.chosen.routine, studio.chosen.plans, transport.round, studio.belt_steps)
+
 fn ending_text() -> Text {
   name = studio.kid.title
   if not studio.chosen.is_on_belt { return "{name} is off the belt." }
@@ -65,13 +68,19 @@ pub view LeadChart() {
       </svg>
       <p class="seam top">"half a lap: the same place as the bottom ↓"</p>
       <p class="seam bottom">"half a lap: the same place as the top ↑"</p>
-      if @ending is :in_step(beat) and beat > 0 {
-        <div class="meeting" style.left="{(100.0 * F64(beat) / F64(@beats)).round_to(2)}%"></div>
+      for beat in @meetings {
+        <Meeting beat={beat} role="img" aria-label="Meets Gran on beat {beat + 1}"/>
       }
+      // A child may also get back with no plan, or after their last.
+      if @ending is :in_step(beat) and beat > (@meetings.last() else 0) { <Meeting beat={beat}/> }
       <div class="cursor" style.left="{(transport.through_round * 100.0).round_to(2)}%"></div>
     </div>
     <p class="ending">{ending_text()}</p>
   </div>
+}
+
+view Meeting(beat: Size, ...div) {
+  <div class="meeting" style.left="{(100.0 * F64(beat) / F64(@beats)).round_to(2)}%" ...></div>
 }
 
 view Lines(moves: Routine, round: Size) {

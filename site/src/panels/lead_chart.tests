@@ -1,5 +1,5 @@
-import test_tabs { css, open_tab, wait }
-import ../helpers { UnopenedSpeakers, choose }
+import test_tabs { BrowserTab, css, open_tab, role, wait }
+import ../helpers { UnopenedSpeakers, choose, open_with_two_plans, style_of }
 import ../state/speakers { Speakers }
 
 with test_tabs, Speakers = UnopenedSpeakers {}
@@ -63,4 +63,42 @@ test "a child who passes half a lap leaves by one seam and comes back by the oth
   (top, bottom) = (tab.bounding_box(css(".seam.top")), tab.bounding_box(css(".seam.bottom")))
   expect (top.y + top.height - chart.y - chart.height / 8.0).abs() < 1.5
   expect (bottom.y - chart.y - chart.height * 7.0 / 8.0).abs() < 1.5
+}
+
+// How far across the chart each mark is.
+fn marks(tab: BrowserTab) -> List<Text> {
+  List.filled_by(tab.count(css(".meeting")), at => {
+    style_of(tab, css(".chart div:nth-of-type({at + 1})"), "left")
+  })
+}
+
+test "each planned meeting is marked, unless it doesn't happen" {
+  tab = open_with_two_plans()
+  expect marks(tab) == ["37.5%", "87.5%"] and tab.is_visible(role(:img, "Meets Gran on beat 15"))
+  tab.type("Speed limit", "1⅓×")
+  expect marks(tab) == ["87.5%"]
+  tab.type("Speed limit", "2×")
+  tab.type("Round", "12 beats")
+  expect marks(tab) == ["50%", "91.67%"]
+  tab.type("Round", "8 beats")
+  expect marks(tab) == ["75%"]
+}
+
+test "meetings that drift are marked in the first round, and not in the second" {
+  tab = open_with_two_plans()
+  tab.set_frame_rate(5)
+  tab.press_in("Beat 16", "down")
+  expect marks(tab) == ["37.5%", "87.5%"]
+  tab.click("Go to beat 16")
+  tab.click("Play")
+  wait(2s)
+  expect marks(tab) == []
+}
+
+test "a child who gets back with no plan still has a mark" {
+  tab = open_tab("/")
+  choose(tab, "Pip")
+  tab.press_in("Beat 1", "down")
+  for _ in 0..2 { tab.press_in("Beat 2", "up") }
+  expect marks(tab) == ["12.5%"]
 }

@@ -1,5 +1,6 @@
 // How far a child is from Gran, through one round.
-import ./planner { BeltSteps }
+import ./planner { Beat, BeltSteps, Request, is_in_step }
+import ./plans { in_use }
 import ./routine { Routine }
 import ./speed { steps_per_tile, walking }
 
@@ -22,6 +23,28 @@ pub fn ending_of(moves: Routine, round: Size, belt_steps: BeltSteps) -> Ending {
   if lead != 0 { return :apart(lead) }
   last_other = moves.speeds.find_last_where(pace => pace != walking) else return :in_step(0)
   :in_step(last_other + 1)
+}
+
+// The plans' meeting beats on which the child really is with Gran in this round.
+pub fn meetings_in(
+  moves: Routine,
+  plans: [Request],
+  round: Size,
+  belt_steps: BeltSteps,
+) -> List<Beat> {
+  claim every beat: Beat {
+    result.has(beat)
+      == ((any plan in plans { in_use(plan, moves.beats())?.meeting == beat })
+        and moves.speeds[beat] == walking
+        and is_in_step(moves, round * moves.beats() + beat, belt_steps))
+  }
+
+  plans
+    .filter_map(plan => in_use(plan, moves.beats())?.meeting)
+    .filter(
+      beat => moves.speeds[beat] == walking
+        and moves.lead_on(round * moves.beats() + beat, belt_steps) == 0
+    )
 }
 
 // The lead as each beat begins and as the last one ends, for a chart that shows half a lap either
@@ -47,6 +70,13 @@ test "a round ends in step only if the child is with Gran" {
   expect ending_of(Routine { speeds: [120, 0, 60] }, 0, 480) == :in_step(2)
   expect ending_of(Routine { speeds: [0, 60, 60] }, 1, 480) == :apart(-120)
   expect ending_of(Routine { speeds: [0, 60, 60] }, 7, 480) == :in_step(1)
+}
+
+test "a meeting that drifts comes back once the gaps add up to a lap" {
+  moves = Routine { speeds: [120, 0, 60, 0] }
+  plan = Request { harmony: 120, start: 0, meeting: 2, may_reverse: false }
+  round = each(0..=16)
+  expect meetings_in(moves, [plan], Size(round), 480).size == if round % 8 == 0 { 1 } else { 0 }
 }
 
 test "a line starts where the round before ended, and comes round the loop" {
