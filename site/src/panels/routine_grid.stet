@@ -1,4 +1,6 @@
 // The chosen child's routine, as a bar for each beat, which can be drawn over.
+import ../rules/planner { Request }
+import ../rules/plans { covers, fits }
 import ../rules/speed { Gait, Speed, ratio_text, riding, sound_text, verb }
 import ../state/planning
 import ../state/studio
@@ -45,6 +47,7 @@ pub view RoutineGrid() {
           <div class={gait.name} class.too-fast={gait.speed.abs() > studio.chosen.limit}></div>
         }
       </div>
+      for at, plan in studio.chosen.plans key plan.start { <Frame number={at + 1} plan={plan}/> }
       for beat, pace in studio.chosen.routine.speeds key beat { <Bar beat={beat} pace={pace}/> }
       <div class="cursor" style.left="{(transport.through_round * 100.0).round_to(2)}%"></div>
     </Sketchpad>
@@ -90,8 +93,26 @@ fn caption(gait: Gait) -> Text {
   }
 }
 
+// This goes round those of a plan's beats that are in the round.
+view Frame(number: Int, plan: Request) {
+  if plan.start >= @beats { return }
+
+  width = min(plan.meeting + 1, @beats) - plan.start
+
+  <div
+    class="frame"
+    class.waiting={not fits(plan, studio.chosen.routine, studio.belt_steps)}
+    aria-hidden="true"
+    style.left="{(100.0 * F64(plan.start) / F64(@beats)).round_to(2)}%"
+    style.width="{(100.0 * F64(width) / F64(@beats)).round_to(2)}%"
+  >
+    <b>{number}</b>
+  </div>
+}
+
 view Bar(beat: Int, pace: Speed) {
   (tip, floor) = (depth_of(pace), depth_of(riding))
+  plan = studio.chosen.plans.find_where(it => covers(it, beat))
 
   <div
     class="beat"
@@ -99,6 +120,7 @@ view Bar(beat: Int, pace: Speed) {
     role="slider"
     tabindex="0"
     aria-label="Beat {beat + 1}"
+    aria-description={plan.map(at => "in plan {at + 1}")}
     aria-orientation="vertical"
     aria-valuemin={-studio.chosen.limit}
     aria-valuemax={studio.chosen.limit}

@@ -1,5 +1,7 @@
 import test_tabs { css, open_blank_tab, open_tab, wait }
-import ../helpers { UnopenedSpeakers, choose, draw, middle_of, speeds, style_of }
+import ../helpers {
+  UnopenedSpeakers, choose, draw, middle_of, open_with_two_plans, speeds, style_of,
+}
 import ../state/speakers { Speakers }
 
 with test_tabs, Speakers = UnopenedSpeakers {}
@@ -132,4 +134,20 @@ test "undoing or redoing a change to a played beat goes back to it too" {
     tab.click(button)
     expect tab.texts(css(".clock")) == ["Round 1 · Beat 3 of 16"]
   }
+}
+
+test "each plan's beats are framed, from its start through its meeting, as far as the round goes" {
+  tab = open_with_two_plans()
+  expect tab.texts(css(".frame")) == ["1", "2"]
+  expect [7, 8, 9, 15, 16].map(beat => tab.attribute("Beat {beat}", "aria-description") else "")
+    == ["in plan 1", "", "in plan 2", "in plan 2", ""]
+  second = css(".frame", text: "2")
+  expect (style_of(tab, second, "left"), style_of(tab, second, "width")) == ("50%", "43.75%")
+  tab.type("Round", "12 beats")
+  expect (style_of(tab, second, "left"), style_of(tab, second, "width")) == ("66.67%", "33.33%")
+  tab.type("Round", "8 beats")
+  expect tab.texts(css(".frame")) == ["1"]
+  tab.type("Round", "16 beats")
+  tab.type("Speed limit", "1⅓×")
+  expect tab.texts(css(".frame.waiting")) == ["1"]
 }
