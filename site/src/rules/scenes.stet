@@ -5,12 +5,13 @@ import ./planner { Beat, Request }
 import ./song { Kid, Song, Tune }
 import ./speed { Gait }
 
-pub table Scene | title: Str {
-  announcement  | "The announcement"
-  chord         | "One big chord"
-  round         | "Nearly there: a round"
-  mischief      | "Wrong way, Theo"
-  empty         | "Just Gran"
+pub table Scene  | title: Str {
+  announcement   | "The announcement"
+  chord          | "One big chord"
+  round          | "Nearly there: a round"
+  mischief       | "Wrong way, Theo"
+  there_and_back | "There and back again"
+  empty          | "Just Gran"
 }
 
 pub fn Scene.song(self) -> Song {
@@ -19,6 +20,7 @@ pub fn Scene.song(self) -> Song {
     :chord => chord()
     :round => round()
     :mischief => mischief()
+    :there_and_back => there_and_back()
     :empty => Song("Please stand on the right", repeating([:d, :b, :a, :b, :g, :g, :g, :g]), 16)
   }
 }
@@ -65,6 +67,18 @@ fn mischief() -> Song {
     (:octave_up, 1), (:back_sprint, 1), (:octave_up, 2), (:ride, 2), (:fifth_up, 2),
   ])
   draw(edit scene, :pip, [(:ride, 2), (:octave_down, 6)])
+  scene
+}
+
+// Everyone meets Gran halfway through, and leaves again on another harmony.
+fn there_and_back() -> Song {
+  var scene = Song("Off we go, and back again", repeating([:g, :a, :b, :b, :d, :b, :a, :g]), 16)
+  plan(edit scene, :mia, :fifth_up, meeting: 6)
+  plan(edit scene, :mia, :octave_down, meeting: 14, start: 8)
+  plan(edit scene, :theo, :octave_down, meeting: 6)
+  plan(edit scene, :theo, :fourth_up, meeting: 14, start: 8)
+  plan(edit scene, :juno, :octave_up, meeting: 6, start: 2, may_reverse: true)
+  plan(edit scene, :juno, :fifth_down, meeting: 14, start: 10)
   scene
 }
 

@@ -20,6 +20,15 @@ test "in the planned scenes, every child on the belt meets Gran" {
   }
 }
 
+test "there and back again, three children leave Gran and meet her twice, at named speeds" {
+  kid = each(Kid.mia, Kid.theo, Kid.juno)
+  child = Scene.there_and_back.song().child(kid)
+  expect child.is_on_belt and child.plans.size == 2 and child.warning(480) is none
+  expect child.routine.speeds.all(pace => Gait.all.any(gait => gait.speed == pace))
+  expect [4, 6, 12, 14].map(beat => child.routine.lead_on(Size(beat), 480) == 0)
+    == [false, true, false, true]
+}
+
 test "every scene fits the belt, and can be saved and read back" {
   scene = each(Scene.all).song()
   expect not phrase.Phrase.of(scene.words).is_cut_short
