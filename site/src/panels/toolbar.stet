@@ -1,15 +1,17 @@
 // The buttons that act on the whole song.
 import browser
 import icons { Icon }
+import unicode
 import worker
 import widgets/menus
 import ../playback/wav
 import ../rules/scenes { Scene }
-import ../rules/song { Song }
+import ../rules/song { Kid, Song }
 import ../rules/surprise
 import ../state/keeping
 import ../state/studio
 import ../state/transport
+import ./wording { list_text }
 
 var last_surprise: Song? = none
 
@@ -36,6 +38,16 @@ action download() {
   Files.download(File([Uint8Array(bytes)], "walkway.wav", type: "audio/wav"))
 }
 
+fn title_of(piece: Song) -> Str {
+  if unicode.trim(piece.words).is_empty() { "No words" } else { piece.words }
+}
+
+fn details_of(piece: Song) -> Text {
+  children = Kid.all.filter(kid => piece.child(kid).is_on_belt).map(kid => Text(kid.title))
+  people = if children.is_empty() { "just Gran" } else { list_text([Text("Gran")] + children) }
+  "{piece.beats} beats · tempo {piece.tempo} · {people}"
+}
+
 // They're numbered, since several may have the same phrase.
 view EarlierSongs() {
   if keeping.earlier_songs.is_empty() { return }
@@ -43,7 +55,11 @@ view EarlierSongs() {
     <p class="heading" aria-hidden="true">"Your earlier songs"</p>
     for at, earlier in reverse keeping.earlier_songs key at {
       <menus.MenuItem on.click={studio.open(earlier)}>
-        <span class="title">"{at + 1}. {earlier.words}"</span>
+        <span class="earlier">
+          <span class="title">"{at + 1}. {title_of(earlier)}"</span>
+          " "
+          <small class="details">{details_of(earlier)}</small>
+        </span>
       </menus.MenuItem>
     }
   </div>

@@ -1,6 +1,6 @@
 import random { Rng }
-import test_tabs { BrowserTab, css, open_blank_tab, open_tab, role }
-import ../helpers { UnopenedSpeakers, belt_print, speeds }
+import test_tabs { BrowserTab, css, open_blank_tab, open_tab }
+import ../helpers { UnopenedSpeakers, belt_print, listed_plans, open_with_two_plans, speeds }
 import ./speakers { Speakers }
 
 with test_tabs, Speakers = UnopenedSpeakers {}
@@ -31,8 +31,8 @@ fn can_get_back(words: Str, browser: Str) -> Bool {
   tab = open_tab("/", browser: browser)
   if tab.value(field) != words {
     tab.click("Scenes")
-    if tab.texts(role(:menuitem)).first_where(it => it.ends_with(words)) is some(item) {
-      tab.click(role(:menuitem, item))
+    if tab.texts(css(".earlier .title")).first_where(it => it.ends_with(words)) is some(title) {
+      tab.click(css(".earlier .title", text: title))
     }
   }
 
@@ -172,9 +172,14 @@ test "a song is lost only by writing over it or undoing it" {
 
 fn songs_in_menu(tab: BrowserTab) -> List<Text> {
   tab.click("Scenes")
-  listed = tab.texts(role(:menuitem))[Scene.all.size..].map(item => Text(item))
+  listed = tab.texts(css(".earlier .title"))
   tab.press("escape")
   listed
+}
+
+fn open_earlier(tab: BrowserTab, title: Str) {
+  tab.click("Scenes")
+  tab.click(css(".earlier .title", text: title))
 }
 
 test "the earlier songs are listed newest first, and a song's own edits aren't among them" {
@@ -185,7 +190,7 @@ test "the earlier songs are listed newest first, and a song's own edits aren't a
   open_scene(tab, "One big chord")
   open_scene(tab, "Just Gran")
   tab.type(field, "Another")
-  open_scene(tab, "1. Mine")
+  open_earlier(tab, "1. Mine")
   expect tab.value(field) == "Mine" and songs_in_menu(tab) == ["2. Another", "1. Mine"]
 }
 
@@ -195,7 +200,7 @@ test "a run of surprises sets aside only the routines that were there before it"
   for _ in 0..3 { tab.click("Surprise me") }
   tab.reload()
   expect songs_in_menu(tab) == ["1. Mine"]
-  open_scene(tab, "1. Mine")
+  open_earlier(tab, "1. Mine")
   expect speeds(tab) == "100×1 90×7 0×4 60×4"
 }
 
@@ -218,4 +223,29 @@ test "a song is set aside even by a tab that was asleep when it was saved" {
   tab.store(:local, "song", json.encode(unheard), is_heard: false)
   tab.click("Gran sings")
   expect songs_in_menu(tab) == ["1. Mine"]
+}
+
+test "an earlier song shows its round, its tempo and who's on the belt, even with no words" {
+  tab = open_tab("/")
+  tab.type(field, each("", "  "))
+  open_scene(tab, "Just Gran")
+  tab.type("Round", "12 beats")
+  tab.type("Tempo", "60")
+  open_scene(tab, "There and back again")
+  tab.click("Scenes")
+  expect tab.texts(css(".earlier > *")) == [
+    "2. Please stand on the right",
+    "12 beats · tempo 60 · just Gran",
+    "1. No words",
+    "16 beats · tempo 88 · Gran, Mia, Theo and Juno",
+  ]
+}
+
+test "an earlier song keeps its plans" {
+  tab = open_with_two_plans()
+  plans = listed_plans(tab)
+  open_scene(tab, "One big chord")
+  tab.reload()
+  open_earlier(tab, "1. Please stand on the right")
+  expect listed_plans(tab) == plans and plans.size == 2
 }
