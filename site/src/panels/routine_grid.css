@@ -30,6 +30,7 @@
 
 .frame { position: absolute; inset-block: 0; border: 1px solid var(--color); border-radius: 6px; background: color-mix(in srgb, var(--color) 7%, transparent); }
 .frame b { position: absolute; bottom: 0; left: 0; z-index: 1; padding-inline: 0.25rem; border-radius: 0 4px; background: var(--color); color: var(--night); font: 600 0.7rem / 0.8rem var(--font-board); pointer-events: none; }
+.backward b { top: 0; bottom: auto; border-radius: 4px 0; }
 .waiting { --color: var(--sign); border-style: dashed; background: none; }
 
 .beat { position: relative; border-left: 1px solid #ffffff09; outline-offset: -2px; }

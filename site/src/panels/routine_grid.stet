@@ -102,6 +102,7 @@ view Frame(number: Int, plan: Request) {
   <div
     class="frame"
     class.waiting={not fits(plan, studio.chosen.routine, studio.belt_steps)}
+    class.backward={plan.harmony < 0}
     aria-hidden="true"
     style.left="{(100.0 * F64(plan.start) / F64(@beats)).round_to(2)}%"
     style.width="{(100.0 * F64(width) / F64(@beats)).round_to(2)}%"
