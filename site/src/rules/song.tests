@@ -132,28 +132,136 @@ test "whatever else is done, a plan meets Gran on each belt that has room for it
 }
 
 // A plain model of one child, written from the README's rules. It shares only the planner.
-data Model { speeds: List<Speed>, limit: Limit, tiles: Int, plan: Request?, fits: Bool = true }
+data Model {
+  speeds: List<Speed>,
+  limit: Limit,
+  tiles: Int,
+  plans: List<Request>,
+  is_on_belt: Bool,
+  // The plans that there was no room for, when they were last worked out.
+  waiting: Set<Request> = Set(),
+}
 
-fn Model.plan_now(self) -> Request? {
-  asked = try @plan
+fn Model.plan_now(self, asked: Request) -> Request? {
   meeting = min(asked.meeting, @speeds.size - 1)
   if asked.start < meeting { Request { ..asked, meeting } } else { none }
 }
 
-fn Model.replan(edit self) {
-  @fits = @plan is none
-  request = @plan_now() else return
+fn Model.proposed(self, asked: Request) -> List<Speed>? {
+  request = try @plan_now(asked)
   proposal = planner.propose(Routine { speeds: @speeds }, request, @limit, 60 * @tiles) catch _ {
-    return
+    return none
   }
 
-  @speeds = proposal.routine.speeds
-  @fits = true
+  proposal.routine.speeds
 }
 
-type Upheaval = limit(Limit) | round(RoundLength) | write(Belt) | reload
+fn Model.replan(edit self) {
+  @waiting = Set()
+  for plan in copy @plans {
+    if @proposed(plan) is some(speeds) {
+      for beat in plan.start..min(plan.meeting + 1, speeds.size) { @speeds[beat] = speeds[beat] }
+    } else {
+      @waiting.add(plan)
+    }
+  }
+}
 
-test "through any limits, rounds and belts, a child meets Gran or is said not to fit" (
+fn Model.give(edit self, new: Request) {
+  speeds = @proposed(new) else return
+  @plans.retain(plan => plan.meeting < new.start or plan.start > new.meeting)
+  for beat in new.start..speeds.size {
+    if @plans.any(plan => plan.start == beat) { break }
+    @speeds[beat] = speeds[beat]
+  }
+
+  @plans.push(new)
+  @plans.sort_by(plan => plan.start)
+  @is_on_belt = true
+}
+
+fn Model.draw(edit self, beat: Int, pace: Speed) {
+  drawn = Speed(pace.clamp(-@limit, @limit))
+  if @speeds[beat] != drawn {
+    @plans.retain(plan => beat < plan.start or beat > plan.meeting)
+  }
+
+  @speeds[beat] = drawn
+  @is_on_belt = true
+}
+
+fn Model.remove(edit self, at: Int) {
+  plan = @plans.remove(at)
+  for beat in plan.start..min(plan.meeting + 1, @speeds.size) { @speeds[beat] = 60 }
+}
+
+// A routine that happens to be the proposal for the planner's fields counts as a plan from here on.
+fn Model.notice(edit self, wish: Request) {
+  var given = copy self
+  given.give(wish)
+  given.replan()
+  if given.speeds == @speeds
+      and given.plans.size > @plans.size
+      and @speeds[wish.start..wish.meeting].any(pace => pace != 60) {
+    @plans = given.plans
+  }
+}
+
+type Pick = Int where 0 <= it < 24
+type Span = Int where 1 <= it <= 8
+
+type Upheaval =
+  | limit(Limit)
+  | round(RoundLength)
+  | write(Belt)
+  | reload
+  | give(harmony: Gait, start: Pick, span: Span, may_reverse: Bool)
+  | draw(beat: Pick, Gait)
+  | remove(Pick)
+  | choose(Pick)
+
+fn Upheaval.apply(self, kid: Kid, edit piece: Song, edit model: Model) {
+  match self {
+    :limit(limit) => {
+      piece.change(kid, :limit(limit))
+      model.limit = limit
+      model.speeds = model.speeds.map(pace => Speed(pace.clamp(-limit, limit)))
+    }
+    :round(beats) => {
+      piece.resize(beats)
+      model.speeds = List.filled_by(beats, at => model.speeds.get(at) else 60)
+    }
+    :write(belt) => {
+      piece.rewrite("la ".repeat(belt.tiles()))
+      model.tiles = belt.tiles()
+    }
+    :reload => piece = json.decode<Song>(json.encode(piece))
+    :give(harmony, pick, span, may_reverse) => {
+      start = pick % (piece.beats - 1)
+      meeting = min(start + span, piece.beats - 1)
+      wish = Request { harmony: harmony.speed, start, meeting, may_reverse }
+      piece.change(kid, :wish(wish))
+      piece.change(kid, :follow_wish)
+      model.give(wish)
+    }
+    :draw(pick, gait) => {
+      piece.change(kid, :speed(pick % piece.beats, gait.speed))
+      model.draw(pick % piece.beats, gait.speed)
+    }
+    :remove(pick) => if model.plans.size > 0 {
+      piece.change(kid, :remove_plan(model.plans[pick % model.plans.size]))
+      model.remove(pick % model.plans.size)
+    }
+    :choose(pick) => if model.plans.size > 0 {
+      piece.change(kid, :wish(model.plans[pick % model.plans.size]))
+    }
+  }
+
+  model.replan()
+  model.notice(piece.child(kid).wish)
+}
+
+test "whatever is done, a child has the model's plans, and meets Gran on each or is warned of" (
   scene: Scene,
   kid: Kid,
   is_on_belt: Bool,
@@ -167,39 +275,39 @@ test "through any limits, rounds and belts, a child meets Gran or is said not to
     speeds: first.routine.speeds,
     limit: first.limit,
     tiles: piece.printed().tiles.size,
-    plan: first.plans.first(),
+    plans: first.plans,
+    is_on_belt,
   }
 
+  var in_fields = first.plans.last()
   for upheaval in upheavals {
-    // A routine that happens to be the proposal counts as a plan from here on.
-    if model.plan is none {
-      model.plan = piece.child(kid).with_implied_plan(piece.belt_steps()).plans.first()
+    upheaval.apply(kid, edit piece, edit model)
+    now = piece.child(kid).with_implied_plan(piece.belt_steps())
+    expect now.routine.speeds == model.speeds and now.plans == model.plans
+    expect now.is_on_belt == model.is_on_belt
+
+    gap = (model.speeds.sum(pace => Int(pace)) - 60 * piece.beats) % (60 * model.tiles)
+    warning = now.warning(piece.belt_steps())
+    expect (warning == :misfit) == (model.waiting.size > 0)
+    expect (warning == :drift) == (model.waiting.size == 0 and model.plans.size > 0 and gap != 0)
+
+    together = beats_in_step(now.routine, model.tiles, 3)
+    for plan in model.plans.filter(it => not model.waiting.has(it)) {
+      meeting = min(plan.meeting, piece.beats - 1)
+      expect together.has(meeting) and (gap != 0 or together.has(2 * piece.beats + meeting))
     }
 
-    match upheaval {
-      :limit(limit) => {
-        piece.change(kid, :limit(limit))
-        model.limit = limit
-        model.speeds = model.speeds.map(pace => Speed(pace.clamp(-limit, limit)))
-      }
-      :round(beats) => {
-        piece.resize(beats)
-        model.speeds = List.filled_by(beats, at => model.speeds.get(at) else 60)
-      }
-      :write(belt) => {
-        piece.rewrite("la ".repeat(belt.tiles()))
-        model.tiles = belt.tiles()
-      }
-      :reload => piece = json.decode<Song>(json.encode(piece))
+    if upheaval is :give(_, _, _, _) | :draw(_, _) | :remove(_) | :choose(_) {
+      in_fields = model.plans.first_where(plan => model.plan_now(plan) == now.wish)
     }
 
-    model.replan()
-    now = piece.child(kid)
-    expect now.routine.speeds == model.speeds and now.is_on_belt == is_on_belt
-    expect (now.warning(piece.belt_steps()) == :misfit) == not model.fits
-    in_use = model.plan_now() else continue
-    expect now.wish == in_use
-    expect not model.fits or beats_in_step(now.routine, model.tiles, 1).has(in_use.meeting)
+    shown = in_fields else continue
+    if model.plan_now(shown) is some(in_use) {
+      expect now.wish == in_use
+    } else if model.plans.count(plan => plan.harmony == shown.harmony) > 1 {
+      // At the end of a short round, the fields can't tell these apart.
+      in_fields = none
+    }
   }
 }
 
