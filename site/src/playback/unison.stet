@@ -1,7 +1,8 @@
 // Joins the planner's proofs to the playhead's. A plan may gain or lose a lap, so it's heard to
 // meet Gran only because the tape is as long as the belt that the planner was given.
-import ../rules/meeting { meets_in_every_round }
-import ../rules/planner { Beat, BeltSteps, meets_on }
+import ../rules/child { Child }
+import ../rules/meeting { keeps_every_meeting, meets_in_every_round }
+import ../rules/planner { Beat, BeltSteps, Request, meets_on }
 import ../rules/routine { Routine, steady_walk }
 import ../rules/song { Song }
 import ../voice/recording { Tape }
@@ -33,4 +34,25 @@ pub proof fn sings_with_gran(
   claim identical(sound_under(tape, routine, instant), sound_under(tape, steady_walk, instant))
 
   meets_in_every_round(routine, meeting, belt_steps, instant, tape.beat_samples)
+}
+
+// So does a child whose tab has no warning, on the meeting beat of each of their plans.
+pub proof fn sings_with_gran_at_every_meeting(
+  tape: Tape,
+  belt_steps: BeltSteps,
+  child: Child,
+  plan: Request,
+  instant: Size,
+) {
+  require is_as_long_as(tape, belt_steps)
+  require child.warning(belt_steps) is none and child.plans.has(plan)
+  require instant / tape.beat_samples % child.routine.beats()
+    == min(plan.meeting, child.routine.beats() - 1)
+
+  claim identical(
+    sound_under(tape, child.routine, instant),
+    sound_under(tape, steady_walk, instant),
+  )
+
+  keeps_every_meeting(child, plan, belt_steps, instant, tape.beat_samples)
 }

@@ -2,6 +2,7 @@
 import json { Json }
 import ./planner { Beat, BeltSteps, Proposal, Request }
 import ./plans { covers, fits, in_use, share_a_beat, with_plan }
+import ./replanning { is_worked_out_by_splicing, stays_worked_out }
 import ./routine { Routine, max_beats }
 import ./speed { Limit, Speed, walking }
 
@@ -9,8 +10,8 @@ import ./speed { Limit, Speed, walking }
 pub type RoundLength = Int where 2 <= it <= max_beats
 
 pub table Warning | text: Str {
-  misfit | "plan doesn't fit"
-  drift | "meetings drift"
+  misfit          | "plan doesn't fit"
+  drift           | "meetings drift"
 }
 
 pub type Child {
@@ -199,7 +200,14 @@ pub spec fn Child.is_planned(self, beat: Size, from: Size) -> Bool {
 
 // What the planner makes of a plan, from wherever the beats before it leave this child. There's
 // none if it refuses, or if the round leaves no beat for the harmony.
+spec fn Child.planned(self, plan: Request, belt_steps: BeltSteps) -> Routine? {
+  used = in_use(plan, @routine.beats()) else return none
+  some(planner.propose(@routine, used, @limit, belt_steps).routine) catch _ { none }
+}
+
 pub fn Child.routine_for(self, plan: Request, belt_steps: BeltSteps) -> Routine? {
+  claim result == @planned(plan, belt_steps)
+
   used = try in_use(plan, @routine.beats())
   some(planner.propose(@routine, used, @limit, belt_steps).routine) catch _ { none }
 }
@@ -235,10 +243,28 @@ pub fn Child.refitted(self, belt_steps: BeltSteps, from: Size = 0) -> Child {
   claim result.is_refitted(self, belt_steps, from: from)
 
   var child = copy self
-  for plan in @plans {
+  for at, plan in @plans {
+    invariant child == Child { ..self, routine: child.routine }
+    invariant child.routine.beats() == @routine.beats()
+    invariant every beat, speed in child.routine.speeds {
+      speed == @routine.speeds[beat]
+        or any done in 0..at { @plans[done].start >= from and covers(@plans[done], beat) }
+    }
+
+    invariant every done in 0..at {
+      @plans[done].start < from or child.has_worked_out(@plans[done], @routine, belt_steps)
+    }
+
     if plan.start < from { continue }
     proposed = child.routine_for(plan, belt_steps) else continue
+    spec earlier = child
     child.routine = child.routine.spliced(proposed, plan.start, plan.meeting + 1)
+    proof is_worked_out_by_splicing(earlier, child, plan, @routine, belt_steps)
+    prove every done in 0..at {
+      @plans[done].start < from or child.has_worked_out(@plans[done], @routine, belt_steps)
+    } by {
+      stays_worked_out(earlier, child, @plans[done], @routine, belt_steps)
+    }
   }
 
   child
@@ -264,6 +290,10 @@ pub fn Child.taking_up(self, belt_steps: BeltSteps) -> Child? {
       and every at, now in given.routine.speeds {
         now == if at < @start_of_next_plan() { proposed.speeds[at] } else { @routine.speeds[at] }
       }
+  }
+
+  claim if result is some(given) {
+    every at in @wish.meeting..@start_of_next_plan() { given.routine.speeds[at] == walking }
   }
 
   proposed = try @routine_for(@wish, belt_steps)

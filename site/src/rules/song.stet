@@ -100,7 +100,15 @@ pub fn Song.resize(edit self, beats: RoundLength) {
   }
 
   belt_steps = @belt_steps()
-  for edit child in @children {
+  for at, edit child in @children {
+    invariant every done in 0..at {
+      @children[done].is_refitted(
+        (old @children)[done].with_implied_plan(belt_steps).resized(beats),
+        belt_steps,
+        from: 0,
+      )
+    }
+
     child = child.with_implied_plan(belt_steps)
     child.set_round(beats, belt_steps)
   }
