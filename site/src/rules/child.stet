@@ -244,7 +244,6 @@ pub fn Child.refitted(self, belt_steps: BeltSteps, from: Size = 0) -> Child {
 
   var child = copy self
   for at, plan in @plans {
-    invariant child == Child { ..self, routine: child.routine }
     invariant child.routine.beats() == @routine.beats()
     invariant every beat, speed in child.routine.speeds {
       speed == @routine.speeds[beat]

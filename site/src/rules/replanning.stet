@@ -15,10 +15,6 @@ pub spec fn are_alike_until(one: Child, other: Child, end: Int) -> Bool {
 proof fn depends_on_earlier_beats(one: Child, other: Child, plan: Request, belt_steps: BeltSteps) {
   require are_alike_until(one, other, plan.start)
   claim one.routine_for(plan, belt_steps) == other.routine_for(plan, belt_steps)
-
-  if plan.start < one.routine.beats() {
-    prove one.routine.speeds[..plan.start] == other.routine.speeds[..plan.start]
-  }
 }
 
 pub proof fn is_worked_out_by_splicing(
@@ -55,8 +51,4 @@ pub proof fn stays_worked_out(
   claim if earlier.has_worked_out(plan, before, belt_steps) {
     now.has_worked_out(plan, before, belt_steps)
   }
-
-  depends_on_earlier_beats(now, earlier, plan, belt_steps)
-  meeting = min(plan.meeting, now.routine.beats() - 1)
-  prove now.routine.speeds[..meeting] == earlier.routine.speeds[..meeting]
 }
