@@ -81,6 +81,9 @@ test "a child turns round to run backward" {
 
 test "the meeting comes again in the next round, but not for a child who has drifted" {
   tab = open_tab("/")
+
+  // On a narrower tab, Mia's sign would take the place of what she's doing.
+  tab.resize(1440, 900)
   tab.set_frame_rate(5)
   tab.press_in("Beat 16", "up")
   tab.click("Go to beat 16")
@@ -90,6 +93,7 @@ test "the meeting comes again in the next round, but not for a child who has dri
   tab.click("Go to beat 13")
   expect tab.texts(css(".clock")) == ["Round 2 · Beat 13 of 16"]
   expect tab.texts(css(".doing"))[..3] == ["same pitch", "in step with Gran", "in step with Gran"]
+  expect tab.texts(css(".misfit")) == ["meetings drift"]
 }
 
 test "a child who loses a tile each round is seen to be lapped in the eighth" {
