@@ -350,6 +350,14 @@ pub fn Child.matches_wish(self, belt_steps: BeltSteps) -> Bool {
 
 // The wish is one of the child's plans, and they have just the routine that it would give them.
 pub fn Child.is_following_wish(self, belt_steps: BeltSteps) -> Bool {
+  claim result
+    == ((any plan in @plans { in_use(plan, @routine.beats()) == @wish })
+      and @planned(@wish, belt_steps) is not none
+      and @following_wish(belt_steps).routine == @routine)
+
+  // The harm: the child is said to be doing what they aren't.
+  claim if result { fits(@wish, @routine, belt_steps) }
+
   @plans.any(plan => in_use(plan, @routine.beats()) == @wish) and @matches_wish(belt_steps)
 }
 
