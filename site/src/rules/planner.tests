@@ -75,3 +75,27 @@ test "the harmony is as long as a full search can make it" {
   held: Int? = some(propose(walk, asked, limit, 480).harmony_beats) catch _ { none }
   expect held == longest_by_search(asked, limit, 480)
 }
+
+// Sums up the offers for every named harmony and meeting, after a first beat that's out of step.
+fn fingerprint(limit: Limit, belt_steps: BeltSteps) -> u64 {
+  late = Routine { speeds: List.filled(24, Speed(45)) }
+  var hash: u64 = 0
+  for gait in Gait.all {
+    for meeting in 2..24 {
+      for may_reverse in [false, true] {
+        asked = request(gait.speed, Beat(meeting), may_reverse: may_reverse, start: 1)
+        offer = propose(late, asked, limit, belt_steps) catch _ { continue }
+        for pace in offer.routine.speeds { hash = hash *% 1_000_003 +% u64(Int(pace) + 120) }
+      }
+    }
+  }
+
+  hash
+}
+
+// These were taken from the release before a plan could be kept in tune.
+test "an offer that isn't kept in tune is what it always was" {
+  expect fingerprint(120, 480) == 12989378190937660232
+  expect fingerprint(80, 720) == 9019773407936879888
+  expect fingerprint(60, 960) == 5064551294218353096
+}

@@ -1,4 +1,4 @@
-// Songs as they were saved and shared when a child had at most one plan.
+// Songs as earlier releases saved and shared them.
 import codec
 import test_tabs { BrowserTab, css, open_blank_tab }
 import ../helpers { UnopenedSpeakers, choose, listed_plans, speeds }
@@ -6,7 +6,8 @@ import ./speakers { Speakers }
 
 with test_tabs, Speakers = UnopenedSpeakers {}
 
-// The announcement in a round of 8, with Mia too slow for her plan.
+// From when a child had at most one plan. It's the announcement in a round of 8, with Mia too slow
+// for her plan.
 const one_plan_each = concat([
   `{"words":"The moving walkway is ending","timbre":"both","tempo":88,"is_gran_heard":true,`,
   `"tune":["low_d","g","g","b","b","a","a","g","low_d","g","g","b","b","a","a","g"],`,
@@ -22,6 +23,25 @@ const one_plan_each = concat([
   `"plan":{"harmony":120,"start":4,"meeting":12,"may_reverse":true}},`,
   `{"routine":{"speeds":[60,60,60,60,60,60,60,60]},"limit":90,"is_on_belt":false,`,
   `"wish":{"harmony":90,"start":0,"meeting":7,"may_reverse":true}}]}`,
+]).utf8_lossy()
+
+// From before a plan could be kept in tune. It's Just Gran, with a fourth up for Mia.
+const sour_fourth = concat([
+  `{"words":"Please stand on the right",`,
+  `"tune":["d","b","a","b","g","g","g","g","d","b","a","b","g","g","g","g"],`,
+  `"timbre":"both","tempo":88,"is_gran_heard":true,"beats":16,"children":[`,
+  `{"stet_version":2,"routine":{"speeds":[80,80,80,80,80,80,80,80,7,7,6,60,60,60,60,60]},`,
+  `"limit":120,"wish":{"harmony":80,"start":0,"meeting":11,"may_reverse":false},`,
+  `"plans":[{"harmony":80,"start":0,"meeting":11,"may_reverse":false}],"is_on_belt":true},`,
+  `{"stet_version":2,"routine":{"speeds":[60,60,60,60,60,60,60,60,60,60,60,60,60,60,60,60]},`,
+  `"limit":120,"wish":{"harmony":120,"start":0,"meeting":12,"may_reverse":true},`,
+  `"plans":[],"is_on_belt":false},`,
+  `{"stet_version":2,"routine":{"speeds":[60,60,60,60,60,60,60,60,60,60,60,60,60,60,60,60]},`,
+  `"limit":120,"wish":{"harmony":120,"start":0,"meeting":12,"may_reverse":true},`,
+  `"plans":[],"is_on_belt":false},`,
+  `{"stet_version":2,"routine":{"speeds":[60,60,60,60,60,60,60,60,60,60,60,60,60,60,60,60]},`,
+  `"limit":90,"wish":{"harmony":90,"start":0,"meeting":12,"may_reverse":true},`,
+  `"plans":[],"is_on_belt":false}]}`,
 ]).utf8_lossy()
 
 type Source = browser | link | earlier_songs
@@ -65,4 +85,12 @@ test "a song from before plans were saved lists those that its routines follow, 
   tab.reload()
   choose(tab, "Juno")
   expect listed_plans(tab) == ["1. an octave up from 5, meeting on 8"]
+}
+
+test "a song from before plans were kept in tune has the same routine and plan" {
+  tab = opened(sour_fourth, each(Source.all))
+  expect speeds(tab) == "80×8 7×2 6×1 60×5" and tab.is_disabled("Mia is doing this")
+  expect listed_plans(tab) == ["1. a fourth up from 1, meeting on 12"]
+  tab.type("Speed limit", "1½×")
+  expect speeds(tab) == "80×8 7×2 6×1 60×5"
 }
