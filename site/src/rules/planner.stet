@@ -5,7 +5,8 @@
 // a loop, so gaining or losing a whole lap is one way back.
 import json { Json }
 import ./routine { Routine, max_beats, total }
-import ./speed { Gait, Limit, Speed, steps_per_tile, walking }
+import ./speed { Gait, Limit, Speed, is_named, steps_per_tile, walking }
+import ./tuning
 
 // A beat of a round, counted from 0.
 pub type Beat = Int where 0 <= it < max_beats
@@ -14,8 +15,14 @@ pub type Beat = Int where 0 <= it < max_beats
 pub type BeltSteps = Int where 1 <= it <= 10_000
 
 // The harmony begins on the beat `start`, and the child is in step as the beat `meeting` begins.
-pub data Request { harmony: Speed, start: Beat, meeting: Beat, may_reverse: Bool }
-  where start < meeting
+pub data Request {
+  harmony: Speed,
+  start: Beat,
+  meeting: Beat,
+  may_reverse: Bool,
+  // The way back may have only named speeds.
+  keeps_in_tune: Bool = false,
+} where start < meeting
 
 pub Request is Json
 
@@ -25,6 +32,10 @@ pub type Refusal = too_fast | too_soon
 
 // The speeds that a child may use on the way back.
 pub data Allowed { slowest: Speed, fastest: Speed } where slowest <= 0 <= fastest
+
+pub fn Allowed.named_speeds(self) -> List<Speed> {
+  Gait.all.map(gait => gait.speed).filter(it => @slowest <= it <= @fastest)
+}
 
 // Both are at the same place on the belt, though one may have been round more often.
 pub spec fn is_in_step(routine: Routine, beat: Size, belt_steps: BeltSteps) -> Bool {
@@ -85,10 +96,29 @@ pub fn propose(
 
   // The harmony couldn't be held any longer, and a refusal means that not one beat of it fits.
   spec gap = request.meeting * steps_per_tile - routine.steps_by(request.start)
-  claim if request.harmony.abs() <= limit {
+  claim if request.harmony.abs() <= limit and not request.keeps_in_tune {
     every held in (if succeeds { result.harmony_beats } else { 0 }) + 1
         ..=request.meeting - request.start {
       not can_cover(
+        gap - request.harmony * held,
+        request.meeting - request.start - held,
+        request.allowed(limit),
+        belt_steps,
+      )
+    }
+  }
+
+  // A way back that's kept in tune has only named speeds, and no longer hold leaves one that has.
+  claim if succeeds and request.keeps_in_tune {
+    every beat in request.start + result.harmony_beats..request.meeting {
+      is_named(result.routine.speeds[beat])
+    }
+  }
+
+  claim if request.harmony.abs() <= limit and request.keeps_in_tune {
+    every held in (if succeeds { result.harmony_beats } else { 0 }) + 1
+        ..=request.meeting - request.start {
+      not tuning.can_cover(
         gap - request.harmony * held,
         request.meeting - request.start - held,
         request.allowed(limit),
@@ -102,16 +132,30 @@ pub fn propose(
   kept = routine.speeds[..request.start]
   beats = request.meeting - request.start
   owed = request.meeting * steps_per_tile - total(kept)
-  allowed = request.allowed(limit)
-  (held, distance) =
-    longest_hold(request.harmony, beats, owed, allowed, belt_steps) else fail Refusal.too_soon
+  (held, back) = there_and_back(request, beats, owed, request.allowed(limit), belt_steps)
+    else fail Refusal.too_soon
 
   var speeds = List<Speed>()
   speeds.extend(kept)
   speeds.append(repeated(request.harmony, held))
-  speeds.append(way_back(distance, beats - held, allowed))
+  speeds.append(back)
   speeds.append(repeated(walking, routine.beats() - request.meeting))
   Proposal { routine: Routine { speeds }, harmony_beats: held }
+}
+
+// How long the harmony lasts, and the speeds of the way back. One that's in tune anyway is the same
+// whether or not that was asked for.
+fn there_and_back(
+  request: Request,
+  beats: Beat,
+  owed: Int,
+  allowed: Allowed,
+  belt_steps: BeltSteps,
+) -> (Beat, List<Speed>)? {
+  (held, distance) = try longest_hold(request.harmony, beats, owed, allowed, belt_steps)
+  back = way_back(distance, beats - held, allowed)
+  if not request.keeps_in_tune or back.all(is_named) { return (held, back) }
+  tuning.longest_hold(request.harmony, beats, owed, allowed, belt_steps)
 }
 
 // The most beats that the harmony can last, and the distance that the other beats have to cover.
@@ -195,7 +239,7 @@ fn closest_gaits(distance: Int, beats: Beat, allowed: Allowed) -> Blend? {
       and allowed.slowest <= blend.second <= allowed.fastest
   }
 
-  named = Gait.all.map(gait => gait.speed).filter(it => allowed.slowest <= it <= allowed.fastest)
+  named = allowed.named_speeds()
   var blends = List<Blend>()
   for first in named {
     for second in named {

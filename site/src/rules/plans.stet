@@ -32,6 +32,7 @@ pub fn in_use(plan: Request, beats: Size) -> Request? {
       and used.start == plan.start
       and used.harmony == plan.harmony
       and used.may_reverse == plan.may_reverse
+      and used.keeps_in_tune == plan.keeps_in_tune
   }
 
   if plan.start >= beats - 1 { return none }

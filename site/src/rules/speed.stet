@@ -36,6 +36,9 @@ pub table Gait   | speed: Speed | ratio: Str | interval: Str {
   back_sprint    | -120         | "2"        | "an octave up"
 }
 
+// The grid has a row for this speed, and it sounds in tune.
+pub fn is_named(speed: Speed) -> Bool { Gait.all.any(gait => gait.speed == speed) }
+
 // The named speed that's as fast as this one, whichever way it goes.
 fn gait_as_fast_as(speed: Speed) -> Gait? {
   Gait.all.first_where(gait => gait.speed == speed.abs())
