@@ -1,10 +1,10 @@
 // A child, whose routine is always within their speed limit.
 import json { Json }
 import ./planner { Beat, BeltSteps, Proposal, Request }
-import ./plans { covers, fits, in_use, share_a_beat, with_plan }
+import ./plans { covers, fits, in_use, is_kept_in_tune, share_a_beat, with_plan }
 import ./replanning { is_worked_out_by_splicing, stays_worked_out }
 import ./routine { Routine, max_beats }
-import ./speed { Limit, Speed, walking }
+import ./speed { Limit, Speed, is_named, slowed_to_named, walking }
 
 // The number of beats in a round. A meeting needs one beat before it.
 pub type RoundLength = Int where 2 <= it <= max_beats
@@ -29,6 +29,13 @@ pub type Child {
   // allow(slow-guard): no more than twelve can be, so the test of a longer list soon fails.
   claim every later in 0..@plans.size {
     every earlier in 0..later { @plans[earlier].meeting < @plans[later].start }
+  }
+  // A plan that's kept in tune has only its harmony and named speeds, even while it doesn't fit.
+  // allow(slow-guard): a routine has at most 24 beats.
+  claim every plan in @plans {
+    every beat, speed in @routine.speeds {
+      not (plan.keeps_in_tune and covers(plan, beat)) or speed == plan.harmony or is_named(speed)
+    }
   }
 
 pub Child is Json {
@@ -125,17 +132,27 @@ pub fn Child.set_speed(edit self, beat: Size, speed: Speed, belt_steps: BeltStep
   self = @drawn(beat, speed).refitted(belt_steps, from: beat)
 }
 
-// The child with another limit, and any beats that would be too fast slowed down.
+// The child with another limit, and any beats that would be too fast slowed down. A limit needn't
+// be a named speed, least of all backward, so a beat that's kept in tune slows until it has one.
 pub fn Child.slowed(self, limit: Limit) -> Child {
   claim result == Child { ..self, limit, routine: result.routine }
   claim result.routine.beats() == @routine.beats()
-  claim every at, now in result.routine.speeds { now == @routine.speeds[at].clamp(-limit, limit) }
-
-  Child {
-    ..copy self,
-    limit,
-    routine: Routine { speeds: @routine.speeds.map(it => within(it, limit)) },
+  claim every at, now in result.routine.speeds {
+    was = @routine.speeds[at]
+    if is_kept_in_tune(@plans, at) and was.abs() > limit {
+      now == slowed_to_named(within(was, limit))
+    } else {
+      now == was.clamp(-limit, limit)
+    }
   }
+
+  speeds = List.filled_by(@routine.beats(), at => {
+    was = @routine.speeds[at]
+    now = within(was, limit)
+    if now != was and is_kept_in_tune(@plans, at) { slowed_to_named(now) } else { now }
+  })
+
+  Child { ..copy self, limit, routine: Routine { speeds } }
 }
 
 pub fn Child.set_limit(edit self, limit: Limit, belt_steps: BeltSteps) {
@@ -160,8 +177,16 @@ pub fn Child.resized(self, beats: RoundLength) -> Child {
   var speeds = copy @routine.speeds
   speeds.truncate(beats)
   speeds.grow_by(beats - speeds.size, walking)
-  asked = @plans.first_where(plan => fitted(plan, @routine.beats()) == @wish) else @wish
-  Child { ..copy self, routine: Routine { speeds }, wish: fitted(asked, beats) }
+  Child { ..copy self, routine: Routine { speeds }, wish: fitted(@plan_shown() else @wish, beats) }
+}
+
+// The plan that the wish stands for. A short round can make several look alike, and then it's the
+// first, whichever of them are kept in tune.
+fn Child.plan_shown(self) -> Request? {
+  if not @plans.any(plan => fitted(plan, @routine.beats()) == @wish) { return none }
+  @plans.first_where(plan => {
+    Request { ..fitted(plan, @routine.beats()), keeps_in_tune: @wish.keeps_in_tune } == @wish
+  })
 }
 
 pub fn Child.set_round(edit self, beats: RoundLength, belt_steps: BeltSteps) {

@@ -6,6 +6,13 @@ import ./speed { walking }
 
 pub fn covers(plan: Request, beat: Int) -> Bool { plan.start <= beat <= plan.meeting }
 
+// The beat belongs to a plan that's kept in tune.
+pub fn is_kept_in_tune(plans: [Request], beat: Int) -> Bool {
+  claim result == any plan in plans { plan.keeps_in_tune and plan.start <= beat <= plan.meeting }
+
+  plans.any(plan => plan.keeps_in_tune and covers(plan, beat))
+}
+
 pub fn share_a_beat(one: Request, other: Request) -> Bool {
   claim result == any beat: Int { covers(one, beat) and covers(other, beat) }
 

@@ -101,3 +101,54 @@ test "a saved child whose plans share a beat isn't read" {
   expect json.try_decode<Song>(saved) == with_both()
   expect json.try_decode<Song>(saved.replace(`"meeting":6`, `"meeting":8`)) is none
 }
+
+fn in_tune(plan: Request) -> Request { Request { ..plan, keeps_in_tune: true } }
+
+test "a plan that's kept in tune still is when it's worked out afresh" {
+  var piece = with_both()
+  give(edit piece, in_tune(octave))
+  expect runs(piece) == runs(with_both())
+  piece.change(:mia, :limit(80))
+  expect runs(piece) == "80×4 0×2 60×2 30×1 75×2 80×2 60×3" and waiting(piece) == [fifth]
+}
+
+test "a plan that's kept in tune is slowed to named speeds while it waits" {
+  var piece = Scene.empty.song()
+  sprint = Request { harmony: 120, start: 0, meeting: 4, may_reverse: true }
+  for plan in [in_tune(sprint), Request { ..sprint, start: 8, meeting: 12 }] {
+    give(edit piece, plan)
+  }
+
+  expect runs(piece) == "120×3 -120×1 60×4 120×3 -120×1 60×4"
+  piece.change(:mia, :limit(100))
+  expect runs(piece) == "100×3 -90×1 60×4 100×3 -100×1 60×4" and waiting(piece).size == 2
+  piece.change(:mia, :limit(79))
+  expect runs(piece) == "75×3 -60×1 60×4 79×3 -79×1 60×4"
+  piece.change(:mia, :limit(120))
+  expect runs(piece) == "120×3 -120×1 60×4 120×3 -120×1 60×4"
+}
+
+test "when a short round grows, the fields go back to the first of two plans that looked alike" {
+  var piece = Scene.empty.song()
+  (early, late) = (Request { ..octave, meeting: 10 }, Request { ..octave, start: 12 })
+  (first, second) = each((early, late), (in_tune(early), late), (early, in_tune(late)))
+  for plan in [first, second] { give(edit piece, plan) }
+  piece.resize(8)
+  piece.resize(16)
+  expect piece.child(:mia).wish == first and piece.child(:mia).plans == [first, second]
+}
+
+test "a new round leaves alone a switch that was flipped and not given" {
+  var piece = with_both()
+  piece.change(:mia, :wish(in_tune(octave)))
+  piece.resize(20)
+  expect piece.child(:mia).wish == in_tune(octave) and piece.child(:mia).plans == [fifth, octave]
+}
+
+test "a saved plan that's said to be in tune, and isn't, isn't read" {
+  var piece = Scene.empty.song()
+  give(edit piece, in_tune(fifth))
+  saved = json.encode(piece)
+  expect json.try_decode<Song>(saved) == piece
+  expect json.try_decode<Song>(saved.replace("90,0,0,60", "90,7,-7,60")) is none
+}

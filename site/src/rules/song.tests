@@ -190,6 +190,24 @@ fn Model.draw(edit self, beat: Int, pace: Speed) {
   @is_on_belt = true
 }
 
+const named: List<Int> = [120, 100, 90, 80, 75, 72, 60, 45, 40, 30, 0, -30, -60, -90, -120]
+
+fn Model.is_in_tune_on(self, beat: Int) -> Bool {
+  @plans.any(plan => plan.keeps_in_tune and plan.start <= beat <= plan.meeting)
+}
+
+fn Model.slow(edit self, limit: Limit) {
+  @limit = limit
+  for beat in 0..@speeds.size {
+    var pace = Int(@speeds[beat])
+    while pace.abs() > limit or (@is_in_tune_on(beat) and not named.has(pace)) {
+      pace += if pace > 0 { -1 } else { 1 }
+    }
+
+    @speeds[beat] = Speed(pace)
+  }
+}
+
 fn Model.remove(edit self, at: Int) {
   plan = @plans.remove(at)
   for beat in plan.start..min(plan.meeting + 1, @speeds.size) { @speeds[beat] = 60 }
@@ -215,7 +233,7 @@ type Upheaval =
   | round(RoundLength)
   | write(Belt)
   | reload
-  | give(harmony: Gait, start: Pick, span: Span, may_reverse: Bool)
+  | give(harmony: Gait, start: Pick, span: Span, may_reverse: Bool, keeps_in_tune: Bool)
   | draw(beat: Pick, Gait)
   | remove(Pick)
   | choose(Pick)
@@ -224,8 +242,7 @@ fn Upheaval.apply(self, kid: Kid, edit piece: Song, edit model: Model) {
   match self {
     :limit(limit) => {
       piece.change(kid, :limit(limit))
-      model.limit = limit
-      model.speeds = model.speeds.map(pace => Speed(pace.clamp(-limit, limit)))
+      model.slow(limit)
     }
     :round(beats) => {
       piece.resize(beats)
@@ -236,10 +253,10 @@ fn Upheaval.apply(self, kid: Kid, edit piece: Song, edit model: Model) {
       model.tiles = belt.tiles()
     }
     :reload => piece = json.decode<Song>(json.encode(piece))
-    :give(harmony, pick, span, may_reverse) => {
+    :give(harmony, pick, span, may_reverse, keeps_in_tune) => {
       start = pick % (piece.beats - 1)
       meeting = min(start + span, piece.beats - 1)
-      wish = Request { harmony: harmony.speed, start, meeting, may_reverse }
+      wish = Request { harmony: harmony.speed, start, meeting, may_reverse, keeps_in_tune }
       piece.change(kid, :wish(wish))
       piece.change(kid, :follow_wish)
       model.give(wish)
@@ -285,6 +302,7 @@ test "whatever is done, a child has the model's plans, and meets Gran on each or
     now = piece.child(kid).with_implied_plan(piece.belt_steps())
     expect now.routine.speeds == model.speeds and now.plans == model.plans
     expect now.is_on_belt == model.is_on_belt
+    for beat, pace in now.routine.speeds { expect named.has(pace) or not model.is_in_tune_on(beat) }
 
     gap = (model.speeds.sum(pace => Int(pace)) - 60 * piece.beats) % (60 * model.tiles)
     warning = now.warning(piece.belt_steps())
@@ -297,7 +315,7 @@ test "whatever is done, a child has the model's plans, and meets Gran on each or
       expect together.has(meeting) and (gap != 0 or together.has(2 * piece.beats + meeting))
     }
 
-    if upheaval is :give(_, _, _, _) | :draw(_, _) | :remove(_) | :choose(_) {
+    if upheaval is :give(_, _, _, _, _) | :draw(_, _) | :remove(_) | :choose(_) {
       in_fields = model.plans.first_where(plan => model.plan_now(plan) == now.wish)
     }
 

@@ -39,6 +39,17 @@ pub table Gait   | speed: Speed | ratio: Str | interval: Str {
 // The grid has a row for this speed, and it sounds in tune.
 pub fn is_named(speed: Speed) -> Bool { Gait.all.any(gait => gait.speed == speed) }
 
+// The fastest named speed that goes the same way as this one, and is no faster.
+pub fn slowed_to_named(speed: Speed) -> Speed {
+  claim is_named(result) and min(speed, 0) <= result <= max(speed, 0)
+  claim every gait: Gait {
+    not (min(speed, 0) <= gait.speed <= max(speed, 0)) or gait.speed.abs() <= result.abs()
+  }
+
+  slower = Gait.all.map(gait => gait.speed).filter(it => min(speed, 0) <= it <= max(speed, 0))
+  slower.max_by(it => it.abs()) else panic("no speed is slower than riding")
+}
+
 // The named speed that's as fast as this one, whichever way it goes.
 fn gait_as_fast_as(speed: Speed) -> Gait? {
   Gait.all.first_where(gait => gait.speed == speed.abs())

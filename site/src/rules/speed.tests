@@ -18,3 +18,6 @@ expect sound_text(-105) == "reversed, 9.7 semitones up"
 
 expect ratio_text(90) == "1½×"
 expect ratio_text(-51) == "−0.85×"
+
+expect [120, 99, 73, 29, 0, -72, -100].map(it => slowed_to_named(Speed(it)))
+  == [120, 90, 72, 0, 0, -60, -90]
