@@ -11,4 +11,5 @@ ol { display: grid; grid-template-columns: repeat(auto-fill, minmax(min(15.5rem,
 .choose { display: block; min-height: 2.25rem; padding: 0.15rem 0 0.15rem 0.55rem; border-radius: 6px; font-size: 0.8rem; line-height: 1.15; text-align: left; }
 .choose b { display: block; }
 .choose small { color: var(--muted-foreground); font-size: 0.7rem; line-height: 1; white-space: nowrap; }
+.choose .tuned { color: var(--color); font-weight: 600; }
 .choose .waits { padding-inline: 0.2rem; border-radius: 4px; background: var(--sign); color: var(--night); }

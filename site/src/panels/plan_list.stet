@@ -37,6 +37,10 @@ view Plan(number: Int, plan: Request) {
       <b>"{number}. {sound_text(plan.harmony)}"</b>
       " "
       <small>{timing_text(plan)}</small>
+      if plan.keeps_in_tune {
+        " "
+        <small class="tuned">"in tune"</small>
+      }
       if not fits(plan, studio.chosen.routine, studio.belt_steps) {
         " "
         <small class="waits">"doesn't fit"</small>

@@ -1,4 +1,5 @@
 .planner { display: grid; grid-template-columns: minmax(0, 1fr); gap: 0.55rem; padding-top: 0.65rem; border-top: 1px solid var(--line); }
+.heading { display: flex; align-items: center; justify-content: space-between; gap: 0.75rem; }
 h2 { margin: 0; font-size: 0.875rem; font-weight: 400; letter-spacing: 0; }
 h2 b { color: var(--color); }
 

@@ -76,7 +76,18 @@ fn replaced_plans() -> List<Text> {
 
 pub view PlannerPanel() {
   <section class="planner" aria-label="Planner">
-    <h2>"Or choose a harmony, and let the page find " <b>"{studio.kid.title}'s"</b> " way back"</h2>
+    <div class="heading">
+      <h2>"Or choose a harmony, and let the page find " <b>"{studio.kid.title}'s"</b> " way back"</h2>
+      <label class="inline">
+        <input
+          type="checkbox"
+          role="switch"
+          checked={@wish.keeps_in_tune}
+          on.change={ask_for(Request { ..@wish, keeps_in_tune: checked })}
+        />
+        "Keep in tune"
+      </label>
+    </div>
     <Choices/>
     <div class="answer" role="status">
       match planning.answer {
@@ -179,8 +190,9 @@ view Apology(refusal: Refusal) {
     }
     :too_soon => {
       ruled_out = if @wish.may_reverse { "over {limit}" } else { "backward or over {limit}" }
+      manner = if @wish.keeps_in_tune { " in tune" } else { "" }
       <p class="refusal">
-        "{name} can't sing that and reach Gran by beat {@wish.meeting + 1} without going {ruled_out}."
+        "{name} can't sing that and reach Gran{manner} by beat {@wish.meeting + 1} without going {ruled_out}."
       </p>
       if studio.chosen.later_meeting(studio.belt_steps) is some(later) {
         <button on.click={set_meeting(later)}>"Meet on beat {later + 1} instead"</button>

@@ -91,6 +91,7 @@ test "a song from before plans were kept in tune has the same routine and plan" 
   tab = opened(sour_fourth, each(Source.all))
   expect speeds(tab) == "80×8 7×2 6×1 60×5" and tab.is_disabled("Mia is doing this")
   expect listed_plans(tab) == ["1. a fourth up from 1, meeting on 12"]
+  expect not tab.is_checked("Keep in tune")
   tab.type("Speed limit", "1½×")
   expect speeds(tab) == "80×8 7×2 6×1 60×5"
 }
