@@ -1,5 +1,8 @@
-import test_tabs { css, open_tab, role, wait }
-import ./helpers { NoSpeakers, UnopenedSpeakers, fill_in, belt_print, choose, open_with_two_plans }
+import test_tabs { BrowserTab, css, open_tab, role, wait }
+import ./helpers {
+  NoSpeakers, UnopenedSpeakers, belt_print, choose, fill_in, give, open_just_gran,
+  open_with_two_plans,
+}
 
 with test_tabs, Speakers = UnopenedSpeakers {}
 
@@ -103,4 +106,39 @@ test "on a small laptop, the planner shows its whole button below two plans" {
       expect button.y + button.height - tab.bounding_box(css(".page")).y <= 768.0
     }
   }
+}
+
+// Mia has two plans that are in tune and don't fit, and is offered a way back at five speeds.
+fn open_with_crowded_offer() -> BrowserTab {
+  tab = open_just_gran()
+  tab.type("Round", "24 beats")
+  tab.press_in("Beat 1", "up")
+  for _ in 0..5 { tab.press_in("Beat 2", "up") }
+  tab.press_in("Beat 3", "down")
+  tab.click("Keep in tune")
+  give(tab, "an octave up", 4, 14)
+  give(tab, "an octave up", 15, 23)
+  tab.type("Speed limit", "1⅔×")
+  fill_in(tab, "a fifth up", 4, 20)
+  tab.type("Way back", "may run backward")
+  tab
+}
+
+test "a way back at five speeds fits a small laptop with its button, and fits a phone" {
+  set_time_limit(120s)
+  tab = open_with_crowded_offer()
+  tab.resize(1366, 768)
+  expect tab.count(css(".steps li")) == 8 and tab.count(css(".tuned + .waits")) == 2
+  button = tab.bounding_box(css(".adopt"))
+  expect button.y + button.height - tab.bounding_box(css(".page")).y <= 768.0
+  for (width, height) in [(1366, 768), (1130, 768), (390, 800)] {
+    tab.resize(width, height)
+    expect not tab.overflows_horizontally(css(".steps"))
+      and not tab.overflows_horizontally(css(".heading"))
+    sign = tab.bounding_box(css(".plan:last-child .waits"))
+    expect sign.x + sign.width <= tab.bounding_box("Remove plan 2").x
+  }
+
+  tab.click("Keep in tune")
+  expect not tab.is_checked("Keep in tune") and not tab.overflows_horizontally(css("html"))
 }

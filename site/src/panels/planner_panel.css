@@ -1,5 +1,6 @@
 .planner { display: grid; grid-template-columns: minmax(0, 1fr); gap: 0.55rem; padding-top: 0.65rem; border-top: 1px solid var(--line); }
 .heading { display: flex; align-items: center; justify-content: space-between; gap: 0.75rem; }
+.heading label { flex: none; }
 h2 { margin: 0; font-size: 0.875rem; font-weight: 400; letter-spacing: 0; }
 h2 b { color: var(--color); }
 
@@ -30,6 +31,12 @@ h2 b { color: var(--color); }
   .planner { padding-top: 0.3rem; }
   .steps { flex-wrap: nowrap; }
   .steps li { padding-block: 0.2rem; line-height: 1.15; }
+
+  /* Only a way back in tune has this many steps, and the grid says how each of its speeds sounds. */
+  .steps:has(li:nth-child(6)) { gap: 0.2rem; }
+  .steps:has(li:nth-child(6)) li { flex-basis: 0; align-content: start; padding-inline: 0.3rem 0; font-size: 0.75rem; }
+  .steps:has(li:nth-child(6)) small { font-size: 0.65rem; }
+  .steps:has(li:nth-child(6)) small:last-child { display: none; }
 }
 
 @media (max-width: 34rem) {
