@@ -56,10 +56,6 @@ label.inline select { width: auto; height: 1.9rem; min-height: 0; padding-block:
 .axis-title { color: var(--muted-foreground); font-size: 0.7rem; font-weight: 600; text-align: right; }
 .cursor { position: absolute; inset-block: 0; width: 2px; margin-left: -1px; background: var(--sign); pointer-events: none; }
 
-/* A proposal is faint on the charts until someone turns to the planner. */
-.offered { opacity: 0.25; transition: opacity 0.2s; }
-.children:has(.planner:is(:hover, :focus-within)) .offered { opacity: 1; }
-
 @media (max-width: 70rem) {
   .page { padding-inline: 0.6rem; }
   main { grid-template: "show" "phrase" "children" / minmax(0, 1fr); }

@@ -7,7 +7,7 @@ path, polyline { fill: none; stroke-linejoin: round; vector-effect: non-scaling-
 .bar-line { stroke: var(--line); }
 .lead { stroke: var(--color); stroke-width: 1.5; }
 .other { opacity: 0.5; }
-.offered { stroke: var(--foreground); stroke-width: 2; stroke-dasharray: 4 4; }
+.offered { stroke: var(--foreground); stroke-width: 2.5; stroke-dasharray: 6 4; }
 .chosen { stroke-width: 3.5; }
 
 /* These hide a line once it has passed half a lap, but not one that runs along there. */

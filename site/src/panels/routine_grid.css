@@ -39,7 +39,7 @@
 .bar, .tip { position: absolute; inset-inline: 2px; background: var(--color); }
 .bar { opacity: 0.26; }
 .tip { height: 8px; margin-top: -4px; border-radius: 4px; }
-.offered { border: 1.5px dashed var(--foreground); background: none; }
+.offered { height: 10px; margin-top: -5px; border: 2px dashed var(--foreground); background: #ffffff47; }
 
 /* On a small laptop, this leaves room for the planner's button. */
 @media (min-width: 70rem) and (max-height: 52rem) {
