@@ -21,6 +21,21 @@ window.unreadable = () => [...document.querySelectorAll('.note')].filter(note =>
     || !isInside(letters.getBoundingClientRect(), box)
     || !isInside(box, note.parentElement.getBoundingClientRect());
 }).map(note => note.textContent);
+
+// The syllables that wrap, and leave one letter on a line by itself. A line may run across or down.
+window.stranded = () => [...document.querySelectorAll('.note')].filter(note => {
+  const side = getComputedStyle(note).writingMode == 'horizontal-tb' ? 'top' : 'left', lines = [];
+  const texts = document.createTreeWalker(note, NodeFilter.SHOW_TEXT);
+  while (texts.nextNode()) {
+    [...texts.currentNode.data].forEach((char, at) => {
+      const letter = document.createRange();
+      letter.setStart(texts.currentNode, at);
+      letter.setEnd(texts.currentNode, at + 1);
+      if (char != "'") lines.push(Math.round(letter.getBoundingClientRect()[side]));
+    });
+  }
+  return lines.length > 1 && lines.some(line => lines.indexOf(line) == lines.lastIndexOf(line));
+}).map(note => note.textContent);
 """
 WORDS = ["strengths", "a", "through", "there", "we", "please", "scratched", "walk"] * 2
 
@@ -30,9 +45,20 @@ with open_site(os.environ["SITE"], UNREADABLE) as tab:
             words = " ".join((WORDS[turn:] + WORDS)[:beats])
             open_song(tab, {"words": words, "tune": [note] * 16, "beats": 8,
                             "children": [child([60] * 8, False)] * 4})
-            for width in [390, 360, 600, 800, 1130, 1366]:
+            for width in [390, 375, 360, 320, 600, 800, 1130, 1366]:
                 tab.call("Emulation.setDeviceMetricsOverride", width=width, height=800,
                          deviceScaleFactor=1, mobile=True)
                 assert tab.run("document.querySelectorAll('.note').length") == beats
                 bad = tab.run("unreadable()")
                 assert not bad, f"{beats} beats on {note}, {width} wide: can't read {bad}"
+                bad = tab.run("stranded()")
+                assert not bad, f"{beats} beats on {note}, {width} wide: a letter is alone in {bad}"
+
+    words = f"please stand who'd've twelfths there's {'sh' * 5}h {'m' * 16}"
+    open_song(tab, {"words": words, "tune": ["a"] * 16, "beats": 8,
+                    "children": [child([60] * 8, False)] * 4})
+    for width in range(320, 1400, 5):
+        tab.call("Emulation.setDeviceMetricsOverride", width=width, height=800,
+                 deviceScaleFactor=1, mobile=True)
+        bad = tab.run("stranded()")
+        assert not bad, f"{width} wide: a letter is alone in {bad}"

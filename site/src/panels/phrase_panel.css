@@ -18,7 +18,8 @@
 .rest { background-image: none; cursor: default; }
 .current { background-color: #ffffff10; }
 
-/* A syllable shrinks only so far. After that it wraps, and its note grows round its line. */
+/* A syllable shrinks only so far. After that it wraps, and its note grows round its line.
+   It may break anywhere, which lets its lines be balanced so that no letter is left on one by itself. */
 .note {
   display: grid;
   align-self: center;
@@ -31,7 +32,7 @@
   background: var(--sign);
   color: var(--night);
   font: 700 clamp(0.7rem, 135cqi / max(var(--letters), 4), 0.85rem) / 1 var(--font-board);
-  overflow-wrap: anywhere;
+  line-break: anywhere;
   text-align: center;
   text-wrap: balance;
 }
