@@ -120,3 +120,20 @@ test "the switch starts off, and is off in every scene" {
     expect not tab.is_checked(switch) and tab.count(css(".tuned")) == 0
   }
 }
+
+test "every surprise gives each child one plan that's in tune, and only named speeds" {
+  set_time_limit(120s)
+  named: List<Text> = [
+    "120", "100", "90", "80", "75", "72", "60", "45", "40", "30", "0", "-30", "-60", "-90", "-120",
+  ]
+  tab = open_tab("/")
+  for _ in 0..20 {
+    tab.click("Surprise me")
+    for name in ["Mia", "Theo", "Juno", "Pip"] {
+      choose(tab, name)
+      expect listed_plans(tab).map(plan => plan.ends_with(" in tune")) == [true]
+      expect tab.is_checked(switch)
+      expect speeds(tab).split(' ').list().all(run => named.has(run.cut_text("×").0))
+    }
+  }
+}

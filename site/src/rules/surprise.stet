@@ -34,14 +34,22 @@ pub fn surprise(edit piece: Song, seed: u64) {
     }
 
     start = Beat(order * meeting / 7)
-    piece.change(kid, :wish(Request { harmony: harmony.speed, start, meeting, may_reverse: true }))
+    wish = Request {
+      harmony: harmony.speed,
+      start,
+      meeting,
+      may_reverse: true,
+      keeps_in_tune: true,
+    }
+
+    piece.change(kid, :wish(wish))
     for plan in piece.child(kid).plans.reversed() { piece.change(kid, :remove_plan(plan)) }
     for beat in 0..start { piece.change(kid, :speed(Size(beat), riding)) }
     piece.change(kid, :follow_wish)
 
-    // A child who's too slow to get back from that walks with Gran, which can always be done.
+    // A child who can't get back from that in tune walks with Gran, which can always be done.
     if not piece.child(kid).is_following_wish(piece.belt_steps()) {
-      piece.change(kid, :wish(Request { harmony: walking, start: 0, meeting, may_reverse: true }))
+      piece.change(kid, :wish(Request { ..wish, harmony: walking, start: 0 }))
       piece.change(kid, :follow_wish)
     }
   }

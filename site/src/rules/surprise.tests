@@ -22,6 +22,8 @@ test "everyone meets Gran after a surprise, whatever their limit, the belt and t
     child = piece.child(kid)
     expect child.is_on_belt and child.routine.lead_on(meeting, 60 * tiles) == 0
     expect child.routine.speeds[meeting..].all(pace => pace == 60)
+    expect child.plans.map(plan => plan.keeps_in_tune) == [true]
+    expect child.routine.speeds.all(speed.is_named)
   }
 }
 
