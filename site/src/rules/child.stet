@@ -46,7 +46,7 @@ pub Child is Json {
       routine: old.routine,
       limit: old.limit,
       wish: old.wish,
-      plans: if old.plan is some(plan) { [plan] } else { [] },
+      plans: if old.plan is some(plan) { [Request { ..plan, keeps_in_tune: false }] } else { [] },
       is_on_belt: old.is_on_belt,
     }
   }

@@ -95,3 +95,8 @@ test "a song from before plans were kept in tune has the same routine and plan" 
   tab.type("Speed limit", "1½×")
   expect speeds(tab) == "80×8 7×2 6×1 60×5"
 }
+
+test "an old song's plan isn't in tune, even if its link has been edited to say so" {
+  tab = opened(one_plan_each.replace(`"meeting":12`, `"meeting":12,"keeps_in_tune":true`), :link)
+  expect listed_plans(tab) == ["1. a fifth up from 1, meeting on 8 doesn't fit"]
+}
