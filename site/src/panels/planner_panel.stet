@@ -77,7 +77,9 @@ fn replaced_plans() -> List<Text> {
 pub view PlannerPanel() {
   <section class="planner" aria-label="Planner">
     <div class="heading">
-      <h2>"Or choose a harmony, and let the page find " <b>"{studio.kid.title}'s"</b> " way back"</h2>
+      <h2>
+        "Or choose a harmony, and let the page find " <b>"{studio.kid.title}'s"</b> " way back"
+      </h2>
       <label class="inline">
         <input
           type="checkbox"

@@ -34,6 +34,11 @@ pub type Refusal = too_fast | too_soon
 pub data Allowed { slowest: Speed, fastest: Speed } where slowest <= 0 <= fastest
 
 pub fn Allowed.named_speeds(self) -> List<Speed> {
+  claim every speed in result { is_named(speed) and @slowest <= speed <= @fastest }
+  claim every gait: Gait {
+    not (@slowest <= gait.speed <= @fastest) or result.has(gait.speed)
+  }
+
   Gait.all.map(gait => gait.speed).filter(it => @slowest <= it <= @fastest)
 }
 
@@ -258,4 +263,29 @@ fn repeated(speed: Speed, beats: Size) -> List<Speed> {
   claim every each in result { each == speed }
 
   List.filled(beats, speed)
+}
+
+// An offer whose way back is in tune anyway is just the same when that's asked for.
+pub proof fn leaves_what_is_in_tune(
+  routine: Routine,
+  request: Request,
+  limit: Limit,
+  belt_steps: BeltSteps,
+) {
+  require request.meeting < routine.beats() and not request.keeps_in_tune
+  require every speed in routine.speeds { -limit <= speed <= limit }
+
+  spec usual = some(propose(routine, request, limit, belt_steps)) catch _ { none }
+  spec tuned = some(
+    propose(routine, Request { ..request, keeps_in_tune: true }, limit, belt_steps)
+  ) catch _ {
+    none
+  }
+
+  claim if usual is some(offer)
+      and every beat in request.start + offer.harmony_beats..request.meeting {
+        is_named(offer.routine.speeds[beat])
+      } {
+    tuned == usual
+  }
 }

@@ -37,7 +37,12 @@ pub table Gait   | speed: Speed | ratio: Str | interval: Str {
 }
 
 // The grid has a row for this speed, and it sounds in tune.
-pub fn is_named(speed: Speed) -> Bool { Gait.all.any(gait => gait.speed == speed) }
+pub fn is_named(speed: Speed) -> Bool {
+  claim result
+    == (speed is 120 | 100 | 90 | 80 | 75 | 72 | 60 | 45 | 40 | 30 | 0 | -30 | -60 | -90 | -120)
+
+  Gait.all.any(gait => gait.speed == speed)
+}
 
 // The fastest named speed that goes the same way as this one, and is no faster.
 pub fn slowed_to_named(speed: Speed) -> Speed {
