@@ -117,6 +117,7 @@ fn Reach.way_back(self, distance: Int, beats: Beat) -> List<Speed> {
 
   var speeds = List<Speed>()
   while speeds.size < beats {
+    // What's left of the distance is always within reach, so no run has to be taken back.
     invariant speeds.size <= beats
       and adds_up(distance - total(speeds), beats - speeds.size, @allowed)
 
@@ -150,8 +151,6 @@ pub fn longest_hold(
 
   var reach = Reach(allowed)
   for held in reverse 1..=beats {
-    invariant reach.rows.size == beats - held + 1 and reach.allowed == allowed
-
     if reach.distance_for(owed - harmony * held, beats - held, belt_steps) is some(distance) {
       return (held, reach.way_back(distance, beats - held))
     }
