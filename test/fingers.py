@@ -1,0 +1,52 @@
+#!/usr/bin/env python3
+"""Checks what a finger does on the grid and the tune, in cases that were worked out by hand.
+
+It's a script because a page test can't choose a finger's moves, or see the page zoom.
+"""
+import sys
+
+sys.dont_write_bytecode = True
+from phone import open_phone
+
+MIAS_SPEEDS = [90] * 8 + [0] * 4 + [60] * 4
+TUNE = ["low D", "G", "G", "B", "B", "A", "A", "G"]
+
+
+def expect_first_song(phone):
+    song = phone.song()
+    assert (song["speeds"], song["tune"]) == (MIAS_SPEEDS, TUNE), song
+    assert song["plans"] == ["1. a fifth up"] and not song["can_undo"] and not song["saved"], song
+
+
+def open_just_gran(phone):
+    """Gives a function for the middle of a beat's cell. Rows count from the top, and from 0."""
+    phone.first_visit()
+    phone.click("Scenes")
+    phone.click("Just Gran")
+    box = phone.bring_to_middle(".grid")
+    return lambda beat, row: (box["x"] + box["width"] * (beat - 0.5) / 16,
+                              box["y"] + box["height"] * (row + 0.5) / 15)
+
+
+def a_slanting_swipe_only_scrolls(phone):
+    for pad, start, end in [(".grid", (120, 500), (140, 300)), (".tune", (151, 502), (171, 302))]:
+        phone.first_visit()
+        phone.bring_to_middle(pad)
+        top = phone.view()["top"]
+        phone.swipe(start, end)
+        assert phone.view()["top"] > top + 100, f"{pad} didn't scroll"
+        expect_first_song(phone)
+
+
+def a_tap_and_a_stroke_are_a_step_each(phone):
+    cell = open_just_gran(phone)
+    phone.touch([cell(3, 2)])
+    phone.swipe(cell(5, 9), cell(8, 9))
+    assert phone.song()["speeds"] == [60, 60, 90, 60] + [30] * 4 + [60] * 8, phone.song()
+    phone.click("Undo")
+    assert phone.song()["speeds"] == [60, 60, 90] + [60] * 13, phone.song()
+
+
+with open_phone() as phone:
+    a_tap_and_a_stroke_are_a_step_each(phone)
+    a_slanting_swipe_only_scrolls(phone)
