@@ -6,7 +6,7 @@ It's a script because a page test can't choose a finger's moves, or see the page
 import sys
 
 sys.dont_write_bytecode = True
-from phone import open_phone
+from phone import line, open_phone
 
 MIAS_SPEEDS = [90] * 8 + [0] * 4 + [60] * 4
 TUNE = ["low D", "G", "G", "B", "B", "A", "A", "G"]
@@ -47,6 +47,28 @@ def a_tap_and_a_stroke_are_a_step_each(phone):
     assert phone.song()["speeds"] == [60, 60, 90] + [60] * 13, phone.song()
 
 
+def a_tap_may_slip_and_a_stroke_may_turn(phone):
+    cell = open_just_gran(phone)
+    x, y = cell(3, 2)
+    phone.swipe((x + 6, y), (x + 14, y - 3), 4)
+    assert phone.song()["speeds"] == [60, 60, 90] + [60] * 13, phone.song()
+    view = phone.view()
+    places = [cell(5, 9), cell(6, 9), cell(7, 9), *line(cell(7, 9), cell(7, 0), 5)]
+    phone.touch(*([place] for place in places))
+    assert phone.song()["speeds"] == [60, 60, 90, 60, 30, 30, 120] + [60] * 9, phone.song()
+    assert phone.view() == view
+
+
+def a_scroll_leaves_the_walkway_where_it_was(phone):
+    phone.first_visit()
+    phone.click("Go to beat 12")
+    phone.bring_to_middle(".grid")
+    phone.swipe((120, 500), (190, 300))
+    assert phone.run("all('.clock')[0].textContent") == "Round 1 · Beat 12 of 16"
+
+
 with open_phone() as phone:
     a_tap_and_a_stroke_are_a_step_each(phone)
     a_slanting_swipe_only_scrolls(phone)
+    a_tap_may_slip_and_a_stroke_may_turn(phone)
+    a_scroll_leaves_the_walkway_where_it_was(phone)

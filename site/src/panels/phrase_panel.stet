@@ -1,6 +1,6 @@
 // Where the phrase is written, and given its tune.
 import ../rules/song { Words }
-import ../state/studio
+import ../state/studio { Gesture }
 import ../state/walkers
 import ../voice/phrase { Phrase, max_tiles }
 import ../voice/recording { Note, Timbre }
@@ -17,10 +17,10 @@ fn write(text: Str) {
 }
 
 // A rest has no note to show, so its column is left alone.
-fn set_note(cell: Cell) {
+fn set_note(cell: Cell, gesture: Gesture = :sketching) {
   note = notes_from_top.get(cell.row) else return
   if @tiles.get(cell.column) is not some(:sung(_, _)) { return }
-  studio.change(it => it.tune[cell.column] = note, during: :sketching)
+  studio.change(it => it.tune[cell.column] = note, during: gesture)
 }
 
 fn advice(printed: Phrase) -> Text {
@@ -81,7 +81,7 @@ pub view PhrasePanel() {
       aria-label="Tune"
       columns={@tiles.size}
       rows={Note.all.size}
-      on.draw={set_note(value)}
+      on.draw={set_note(value.cell, gesture: value.gesture)}
     >
       for column, tile in @tiles key column {
         match tile {

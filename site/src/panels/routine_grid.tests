@@ -1,4 +1,4 @@
-import test_tabs { css, open_blank_tab, open_tab, wait }
+import test_tabs { BrowserTab, css, open_blank_tab, open_tab, wait }
 import ../helpers {
   UnopenedSpeakers, choose, draw, middle_of, open_with_two_plans, speeds, style_of,
 }
@@ -67,6 +67,41 @@ test "a finger draws by a tap, but not by a touch that's taken for a scroll" {
   tab.finger_down(css(".grid"), x, y)
   tab.finger_up()
   expect speeds(tab) == "-60×1 90×7 0×4 60×4"
+}
+
+// A finger has drawn ½× on beats 2 to 5, and is still down.
+fn open_in_mid_stroke() -> BrowserTab {
+  tab = open_blank_tab()
+  tab.add_touch_screen()
+  tab.visit("/")
+  (from, to) =
+    (middle_of(tab, css(".grid"), size, (1, 9)), middle_of(tab, css(".grid"), size, (4, 9)))
+  tab.finger_down(css(".grid"), from.0, from.1)
+  tab.finger_move(css(".grid"), to.0, to.1)
+  tab
+}
+
+test "a finger's stroke shows as it's drawn, and is saved when the finger lifts" {
+  tab = open_in_mid_stroke()
+  expect speeds(tab) == "90×1 30×4 90×3 0×4 60×4" and tab.stored(:local, "song") is none
+  tab.finger_up()
+  tab.reload()
+  expect speeds(tab) == "90×1 30×4 90×3 0×4 60×4"
+}
+
+test "a finger's stroke that the browser takes away leaves nothing behind" {
+  tab = open_in_mid_stroke()
+  tab.cancel_touch()
+  expect speeds(tab) == "90×8 0×4 60×4" and tab.count(css(".plan")) == 1
+  expect tab.is_disabled("Undo") and tab.is_disabled("Redo") and tab.stored(:local, "song") is none
+}
+
+test "a key that's pressed during a finger's stroke doesn't save the stroke" {
+  tab = open_in_mid_stroke()
+  tab.press_in("Beat 16", "up")
+  tab.cancel_touch()
+  tab.reload()
+  expect speeds(tab) == "90×8 0×4 60×3 72×1"
 }
 
 test "every routine fills a round of any length" {

@@ -1,10 +1,25 @@
 // A grid in which each column has one value, and a line is drawn across them with the pointer.
-import ../state/studio
+import ../state/studio { Gesture }
+
+// How many pixels a finger can slip, either way, and still be tapping. A beat is never narrower on
+// a phone of the usual size, so a stroke from one beat to the next is a stroke.
+const slip = 12.0
 
 // Rows are counted from the top.
 pub data Cell { column: Int, row: Int }
 
-data Stroke { pointer: Int, last: Cell, has_drawn: Bool }
+pub data Mark { cell: Cell, gesture: Gesture }
+
+// `landing` is where a finger came down in the window, until it has set off.
+data Stroke { pointer: Int, gesture: Gesture, landing: (F64, F64)?, last: Cell, has_drawn: Bool }
+
+type Course = sideways | upright
+
+// Which way a finger has set off, if it has. The browser too takes a diagonal for a scroll.
+fn course_of(right: F64, down: F64) -> Course? {
+  if max(right.abs(), down.abs()) < slip { return none }
+  if right.abs() > down.abs() { :sideways } else { :upright }
+}
 
 // The cells on a line, one for each column, so that a quick stroke leaves no gaps.
 fn cells_between(from: Cell, to: Cell) -> List<Cell> {
@@ -26,7 +41,7 @@ pub fn rows_moved_by(press: KeyEvent) -> Int? {
   }
 }
 
-pub view Sketchpad(columns: Int, rows: Int, on.draw: Cell, children: view(), ...div) {
+pub view Sketchpad(columns: Int, rows: Int, on.draw: Mark, children: view(), ...div) {
   var stroke: Stroke? = none
 
   fn cell_at(event: PointerEvent) -> Cell {
@@ -36,27 +51,52 @@ pub view Sketchpad(columns: Int, rows: Int, on.draw: Cell, children: view(), ...
     }
   }
 
-  // A finger may be about to scroll the page, so it draws only once it goes sideways or lifts.
+  fn draw(held: Stroke, cell: Cell) { on.draw(Mark { cell, gesture: held.gesture }) }
+
+  // The browser may take a finger or a pen to scroll with, so what those draw is only a draft. A
+  // finger usually is scrolling, so it draws nothing until it has gone sideways or lifts.
   fn press(event: PointerEvent) {
     if event.button != 0 { return }
-    studio.end_gesture(:sketching)
-    @stroke = Stroke { pointer: event.id, last: cell_at(event), has_drawn: not event.touch }
-    if not event.touch { on.draw(cell_at(event)) }
+    abandon()
+    held = Stroke {
+      pointer: event.id,
+      gesture: if event.touch or event.pen { :drafting } else { :sketching },
+      landing: if event.touch { (event.client_x, event.client_y) } else { none },
+      last: cell_at(event),
+      has_drawn: not event.touch,
+    }
+
+    @stroke = held
+    if held.has_drawn { draw(held, held.last) }
   }
 
   fn drag(event: PointerEvent) {
     held = @stroke else return
+    if event.id != held.pointer { return }
+    if held.landing is some((x, y)) {
+      match course_of(event.client_x - x, event.client_y - y) else return {
+        :sideways => @stroke = Stroke { ..held, landing: none }
+        :upright => return abandon()
+      }
+    }
+
     cell = cell_at(event)
-    if event.id != held.pointer or cell == held.last { return }
+    if cell == held.last { return }
     if not held.has_drawn and cell.column == held.last.column { return }
-    @stroke = Stroke { ..held, last: cell, has_drawn: true }
-    for crossed in cells_between(held.last, cell) { on.draw(crossed) }
+    @stroke = Stroke { ..held, landing: none, last: cell, has_drawn: true }
+    for crossed in cells_between(held.last, cell) { draw(held, crossed) }
   }
 
   fn lift(event: PointerEvent) {
     held = @stroke else return
     if event.id != held.pointer { return }
-    if not held.has_drawn { on.draw(held.last) }
+    if not held.has_drawn { draw(held, held.last) }
+    studio.keep_draft()
+    finish()
+  }
+
+  fn abandon() {
+    studio.drop_draft()
     finish()
   }
 
@@ -71,7 +111,7 @@ pub view Sketchpad(columns: Int, rows: Int, on.draw: Cell, children: view(), ...
     on.pointerdown={press(event)}
     on.pointermove={drag(event)}
     on.pointerup={lift(event)}
-    on.pointercancel={finish()}
+    on.pointercancel={abandon()}
     on.keyup={if @stroke is none { finish() }}
     ...
   >
@@ -82,3 +122,6 @@ pub view Sketchpad(columns: Int, rows: Int, on.draw: Cell, children: view(), ...
 expect cells_between(Cell { column: 3, row: 0 }, Cell { column: 0, row: 6 })
     .map(cell => (cell.column, cell.row))
   == [(3, 0), (2, 2), (1, 4), (0, 6)]
+
+expect course_of(11.0, -11.0) is none and course_of(-12.0, 11.0) == :sideways
+expect course_of(12.0, -12.0) == :upright

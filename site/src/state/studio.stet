@@ -6,11 +6,15 @@ import ./keeping
 import ./transport
 
 // Changes that come in a stream. A whole stream is one step for Undo.
-pub type Gesture = typing | sketching | sliding
+pub type Gesture = typing | sketching | drafting | sliding
 
 pub var piece = keeping.last_song()
 pub var history = undo.History<Song>.new(200)
 var gesture: Gesture? = none
+
+// The song from before a draft, which is a stroke that may yet turn out to be a scroll. A draft is
+// seen and heard, but isn't saved or in the history until it's kept. Any other change drops it.
+var under_draft: Song? = none
 
 // The child whose routine is on show.
 pub var kid = Kid.mia
@@ -20,9 +24,16 @@ pub live printed = @piece.printed()
 pub live belt_steps = @piece.belt_steps()
 
 pub fn change(make_change: fn(edit Song), during: Gesture? = none) {
+  if during != :drafting { drop_draft() }
   var changed = @piece
   make_change(edit changed)
   if changed == @piece { return }
+  if during == :drafting {
+    if @under_draft is none { @under_draft = @piece }
+    play(changed)
+    return
+  }
+
   if during is none or during != @gesture { @history.record(@piece) }
   @gesture = during
   show(changed)
@@ -33,7 +44,18 @@ pub fn change_child(what: Change, during: Gesture? = none) {
   change(it => it.change(who, what), during: during)
 }
 
+pub fn keep_draft() {
+  before = @under_draft.take() else return
+  if before == @piece { return }
+  @history.record(before)
+  @gesture = none
+  keeping.keep(@piece, before)
+}
+
+pub fn drop_draft() { play(@under_draft.take() else return) }
+
 pub fn choose(next: Kid) {
+  drop_draft()
   @gesture = none
   @kid = next
 }
@@ -44,12 +66,14 @@ pub fn end_gesture(ended: Gesture) {
 }
 
 pub fn undo_change() {
+  drop_draft()
   var earlier = @piece
   @gesture = none
   if @history.undo(edit earlier) { show(earlier) }
 }
 
 pub fn redo_change() {
+  drop_draft()
   var later = @piece
   @gesture = none
   if @history.redo(edit later) { show(later) }
@@ -57,6 +81,7 @@ pub fn redo_change() {
 
 // Shows someone else's song. It isn't saved over this person's own unless they change it.
 pub fn visit(take shared: Song) {
+  drop_draft()
   if shared == @piece { return }
   @history.record(@piece)
   @gesture = none
@@ -72,8 +97,12 @@ pub fn open(take other: Song) {
 }
 
 fn show(take changed: Song) {
-  replay = continuity.beat_to_replay(@piece, changed, transport.beat)
   keeping.keep(changed, @piece)
+  play(changed)
+}
+
+fn play(take changed: Song) {
+  replay = continuity.beat_to_replay(@piece, changed, transport.beat)
   @piece = changed
   if replay is some(beat) { transport.seek(F64(beat)) }
 }
