@@ -1,5 +1,5 @@
 #!/usr/bin/env python3
-"""Checks what a finger does on the grid and the tune, in cases that were worked out by hand.
+"""Checks what fingers do on the grid and the tune, in cases that were worked out by hand.
 
 It's a script because a page test can't choose a finger's moves, or see the page zoom.
 """
@@ -67,8 +67,19 @@ def a_scroll_leaves_the_walkway_where_it_was(phone):
     assert phone.run("all('.clock')[0].textContent") == "Round 1 · Beat 12 of 16"
 
 
+def a_pinch_only_zooms(phone):
+    for pad, left in [(".grid", 187), (".tune", 165)]:
+        phone.first_visit()
+        phone.bring_to_middle(pad)
+        phone.touch([(left, 400)], *([(left - gap, 400), (left + 60 + gap, 400)]
+                                     for gap in range(0, 71, 5)))
+        expect_first_song(phone)
+        assert phone.view()["zoom"] > 1.5, f"{pad} didn't zoom"
+
+
 with open_phone() as phone:
     a_tap_and_a_stroke_are_a_step_each(phone)
     a_slanting_swipe_only_scrolls(phone)
     a_tap_may_slip_and_a_stroke_may_turn(phone)
     a_scroll_leaves_the_walkway_where_it_was(phone)
+    a_pinch_only_zooms(phone)
