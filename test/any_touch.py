@@ -74,7 +74,8 @@ def two_fingers(box, gaps):
 
 
 def pinch(box):
-    return two_fingers(box, range(0, 80, rng.choice([8, 26])))
+    """Chromium zooms nowhere until the fingers are about 125 pixels apart."""
+    return two_fingers(box, range(0, 105, rng.choice([8, 26])))
 
 
 def double_touch(box):

@@ -96,6 +96,19 @@ test "a finger's stroke that the browser takes away leaves nothing behind" {
   expect tab.is_disabled("Undo") and tab.is_disabled("Redo") and tab.stored(:local, "song") is none
 }
 
+test "a second finger takes a stroke back, on the grid or off it, and the next finger draws" {
+  tab = open_in_mid_stroke()
+  tab.finger_down(css(each(".grid", ".chart")), 200.0, 50.0, finger: 2)
+  expect speeds(tab) == "90×8 0×4 60×4"
+  tab.finger_up()
+  tab.finger_up(finger: 2)
+  expect speeds(tab) == "90×8 0×4 60×4" and tab.is_disabled("Undo")
+  (x, y) = middle_of(tab, css(".grid"), size, (0, 12))
+  tab.finger_down(css(".grid"), x, y)
+  tab.finger_up()
+  expect speeds(tab) == "-60×1 90×7 0×4 60×4"
+}
+
 test "a key that's pressed during a finger's stroke doesn't save the stroke" {
   tab = open_in_mid_stroke()
   tab.press_in("Beat 16", "up")

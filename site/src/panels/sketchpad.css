@@ -5,6 +5,6 @@
   grid-auto-flow: column;
   background: var(--well);
   cursor: crosshair;
-  touch-action: pan-y;
+  touch-action: pan-y pinch-zoom;
   user-select: none;
 }

@@ -1,4 +1,5 @@
 // A grid in which each column has one value, and a line is drawn across them with the pointer.
+import browser
 import ../state/studio { Gesture }
 
 // How many pixels a finger can slip, either way, and still be tapping. A beat is never narrower on
@@ -95,6 +96,12 @@ pub view Sketchpad(columns: Int, rows: Int, on.draw: Mark, children: view(), ...
     finish()
   }
 
+  // Two fingers are a pinch, even if one is off the pad. The window hears of a finger after `press`
+  // does, so this ends the second one's stroke too.
+  fn listen_for_pinches() {
+    window.on_pointerdown(finger => if not finger.is_primary { abandon() })
+  }
+
   fn abandon() {
     studio.drop_draft()
     finish()
@@ -108,6 +115,7 @@ pub view Sketchpad(columns: Int, rows: Int, on.draw: Mark, children: view(), ...
   <div
     class="sketchpad"
     role="group"
+    on.mount={listen_for_pinches()}
     on.pointerdown={press(event)}
     on.pointermove={drag(event)}
     on.pointerup={lift(event)}
