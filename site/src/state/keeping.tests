@@ -1,5 +1,5 @@
 import random { Rng }
-import test_tabs { BrowserTab, css, open_blank_tab, open_tab }
+import test_tabs { BrowserTab, css, open_blank_tab, open_tab, wait }
 import ../helpers { UnopenedSpeakers, belt_print, listed_plans, open_with_two_plans, speeds }
 import ./speakers { Speakers }
 
@@ -248,4 +248,38 @@ test "an earlier song keeps its plans" {
   tab.reload()
   open_earlier(tab, "1. Please stand on the right")
   expect listed_plans(tab) == plans and plans.size == 2
+}
+
+fn surprise_twice(tab: BrowserTab) {
+  tab.click("Surprise me")
+  tab.click("Surprise me")
+}
+
+fn save_sound(tab: BrowserTab) {
+  tab.click("Save sound")
+  wait(1s)
+}
+
+fn saved_song(tab: BrowserTab) -> Song { json.decode<Song>(tab.stored(:local, "song") else "") }
+
+fn shelved_songs(tab: BrowserTab) -> List<Song> {
+  json.decode<Shelf>(tab.stored(:local, "shelf") else return []).songs
+}
+
+test "a surprise is kept once its sound is saved or its link copied, and is dropped if only heard" {
+  set_time_limit(120s)
+  tab = open_tab("/")
+  surprise_twice(tab)
+  second = saved_song(tab)
+  save_sound(tab)
+  surprise_twice(tab)
+  fourth = saved_song(tab)
+  tab.click("Copy link")
+  surprise_twice(tab)
+  tab.reload()
+  expect songs_in_menu(tab).size == 2 and shelved_songs(tab) == [second, fourth]
+  open_earlier(tab, "1. The moving walkway is ending")
+  save_sound(tab)
+  files = tab.downloads()
+  expect files.size == 2 and files[0].body == files[1].body
 }
