@@ -283,3 +283,48 @@ test "a surprise is kept once its sound is saved or its link copied, and is drop
   files = tab.downloads()
   expect files.size == 2 and files[0].body == files[1].body
 }
+
+type Move = surprise | copy_link | undo | redo | edit_it | scene | link | reload | other_tab
+
+// A move's odds are its share of this list.
+const moves: List<Move> =
+  Move.all + [Move.surprise, :surprise, :surprise, :copy_link, :copy_link, :undo, :other_tab]
+
+test "a surprise whose link was copied, in any tab, is lost only by writing over it" {
+  set_time_limit(120s)
+  var rng = random.new(u64(each(0..8)))
+  link = "/#song=" + codec.base64_url(json.encode(Scene.mischief.song()))
+  var tabs = [open_tab("/"), open_tab("/")]
+  tabs[1].click("Surprise me")
+  tabs[0].reload()
+  var surprises: List<Song> = [saved_song(tabs[1])], liked = List<Song>()
+  for _ in 0..40 {
+    tab = tabs[1]
+    match moves[rng.below(moves.size)] {
+      :surprise => {
+        tab.click("Surprise me")
+        surprises.push(saved_song(tab))
+      }
+      :copy_link => {
+        tab.click("Copy link")
+        code = (tab.copied() else "").cut_text(link_prefix).1 else ""
+        copied = song_in_link(code) else panic("no link was copied")
+        if surprises.has(copied) { liked.push(copied) }
+      }
+      :undo => if tab.is_enabled("Undo") { tab.click("Undo") }
+      :redo => if tab.is_enabled("Redo") { tab.click("Redo") }
+      :edit_it => {
+        written_over = saved_song(tab)
+        liked.retain(piece => piece != written_over)
+        tab.click("Gran sings")
+      }
+      :scene => open_scene(tab, "Just Gran")
+      :link => tab.visit(link)
+      :reload => tab.reload()
+      :other_tab => tabs.reverse()
+    }
+
+    kept = shelved_songs(tab) + [saved_song(tab)]
+    expect liked.all(piece => kept.has(piece))
+  }
+}
