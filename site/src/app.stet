@@ -6,10 +6,15 @@ import ./panels/controls { Controls }
 import ./panels/phrase_panel { PhrasePanel }
 import ./panels/toolbar { Toolbar }
 import ./picture/stage { Stage }
+import ./state/keeping
 import ./state/keys
 import ./state/speakers { Speakers, WebAudio }
 
 with Speakers = WebAudio {}
+
+// No sound or link leaves the page until its song has been marked as one to keep.
+claim before Files.download(_) { keeping.like called }
+claim before Clipboard.write(_) { keeping.like called }
 
 view Page() {
   <div class="page dark" on.keydown={keys.press(event)}>

@@ -10,30 +10,19 @@ import ../rules/song { Kid, Song }
 import ../rules/surprise
 import ../state/keeping
 import ../state/studio
-import ../state/transport
 import ./wording { list_text }
-
-var last_surprise: Song? = none
 
 fn surprise_me() {
   var made = studio.piece
   surprise.surprise(edit made, u64(Random.below(1 << 32)))
-
-  // One surprise just takes the place of another, or a run of them would bury the earlier songs.
-  if studio.piece == @last_surprise {
-    studio.change(it => it = copy made)
-    transport.seek(0.0)
-  } else {
-    studio.open(made)
-  }
-
-  @last_surprise = made
+  studio.open_surprise(made)
 }
 
 action download() {
   skip if running
 
   piece = studio.piece
+  keeping.like(piece)
   bytes = await worker.run(() => wav.wav_of(piece)) else wav.wav_of(piece)
   Files.download(File([Uint8Array(bytes)], "walkway.wav", type: "audio/wav"))
 }

@@ -15,6 +15,10 @@ const link_prefix = "song="
 live saved = storage.slot("song", Scene.announcement.song())
 live shelved = storage.slot("shelf", Shelf())
 
+// The songs whose sound has been saved, or whose link has been asked for. They're stored because
+// only the tab that made a surprise knows it for one, and it may be liked in another.
+live liked = storage.slot("liked", Shelf(), shows_notice: false)
+
 pub live earlier_songs = @shelved.value.songs
 
 pub fn last_song() -> Song { @saved.value }
@@ -33,6 +37,19 @@ pub fn keep(piece: Song, changed_from: Song?) {
 
   // Once a shared song has been changed it's this person's own, so a reload mustn't open the link.
   if not router.fragment().is_empty() { router.replace("#") }
+}
+
+pub fn like(piece: Song) {
+  @liked.change(it => it.put(piece))
+
+  // This tab may have been left showing a surprise that another has since dropped.
+  @saved.read_again()
+  if piece != @saved.value and router.fragment().is_empty() { @shelved.change(it => it.put(piece)) }
+}
+
+pub fn is_liked(piece: Song) -> Bool {
+  @liked.read_again()
+  @liked.value.songs.has(piece)
 }
 
 fn song_in_link(code: Str) -> Song? {
@@ -55,6 +72,7 @@ task open_link {
 pub action copy_link() {
   skip if running
 
+  like(studio.piece)
   code = codec.base64_url(json.encode(studio.piece))
   if await Clipboard.write("{window.origin}{window.location.pathname}#{link_prefix}{code}") {
     toasts.show("Copied a link to this song.", kind: :success)

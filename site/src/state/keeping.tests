@@ -284,6 +284,81 @@ test "a surprise is kept once its sound is saved or its link copied, and is drop
   expect files.size == 2 and files[0].body == files[1].body
 }
 
+test "a surprise is kept even if the next comes before its sound is ready" {
+  set_time_limit(120s)
+  tab = open_tab("/")
+  tab.type("Round", "8 beats")
+  tab.click("Surprise me")
+  first = saved_song(tab)
+  tab.click("Save sound")
+  expect tab.downloads().is_empty()
+  surprise_twice(tab)
+  expect shelved_songs(tab)[1..] == [first]
+}
+
+test "a surprise whose link was copied is kept when Undo or Redo leaves it" {
+  tab = open_tab("/")
+  surprise_twice(tab)
+  tab.click("Undo")
+  first = saved_song(tab)
+  tab.click("Copy link")
+  tab.click(each("Undo", "Redo"))
+  surprise_twice(tab)
+  expect shelved_songs(tab) == [first]
+}
+
+test "a surprise whose link was copied is like any song: it's set aside as it was last changed" {
+  tab = open_tab("/")
+  tab.click("Surprise me")
+  tab.click("Copy link")
+  tab.type(field, "Mine")
+  tab.click("Copy link")
+  tab.click("Gran sings")
+  tab.click("Copy link")
+  tab.click("Undo")
+  expect songs_in_menu(tab) == []
+  surprise_twice(tab)
+  expect songs_in_menu(tab) == ["1. Mine"]
+}
+
+test "a surprise that's only heard is dropped, however long it's heard for" {
+  tab = open_tab("/")
+  tab.click("Surprise me")
+  wait(10m)
+  tab.click("Surprise me")
+  expect songs_in_menu(tab) == []
+}
+
+test "a surprise is kept if its link is copied in another tab, even once it's been dropped" {
+  maker = open_tab("/")
+  maker.click("Surprise me")
+  (other, first) = (open_tab("/"), saved_song(maker))
+  if each(false, true) { maker.click("Surprise me") }
+  other.click("Copy link")
+  other.close()
+  maker.click("Surprise me")
+  expect shelved_songs(maker) == [first]
+}
+
+test "a surprise is kept if there was no room when its link was copied" {
+  tab = open_tab("/")
+  tab.click("Surprise me")
+  first = saved_song(tab)
+  tab.set_storage_full(true)
+  tab.click("Copy link")
+  if each(false, true) { tab.click("Surprise me") }
+  tab.set_storage_full(false)
+  tab.click("Surprise me")
+  expect shelved_songs(tab) == [first]
+}
+
+test "copying the link of a shared song sets nothing aside" {
+  tab = friend_with_a_song()
+  tab.visit(shared_address())
+  tab.click("Copy link")
+  expect songs_in_menu(tab) == [] and open_tab("/", browser: "friend").value(field) == "Mine"
+}
+
 type Move = surprise | copy_link | undo | redo | edit_it | scene | link | reload | other_tab
 
 // A move's odds are its share of this list.
@@ -297,9 +372,12 @@ test "a surprise whose link was copied, in any tab, is lost only by writing over
   var tabs = [open_tab("/"), open_tab("/")]
   tabs[1].click("Surprise me")
   tabs[0].reload()
-  var surprises: List<Song> = [saved_song(tabs[1])], liked = List<Song>()
+  var surprises: List<Song> = [saved_song(tabs[1])], wanted = List<Song>()
   for _ in 0..40 {
     tab = tabs[1]
+    before = saved_song(tab)
+    var if_edited = copy before
+    if_edited.is_gran_heard = not before.is_gran_heard
     match moves[rng.below(moves.size)] {
       :surprise => {
         tab.click("Surprise me")
@@ -309,22 +387,20 @@ test "a surprise whose link was copied, in any tab, is lost only by writing over
         tab.click("Copy link")
         code = (tab.copied() else "").cut_text(link_prefix).1 else ""
         copied = song_in_link(code) else panic("no link was copied")
-        if surprises.has(copied) { liked.push(copied) }
+        if surprises.has(copied) { wanted.push(copied) }
       }
       :undo => if tab.is_enabled("Undo") { tab.click("Undo") }
       :redo => if tab.is_enabled("Redo") { tab.click("Redo") }
-      :edit_it => {
-        written_over = saved_song(tab)
-        liked.retain(piece => piece != written_over)
-        tab.click("Gran sings")
-      }
+      :edit_it => tab.click("Gran sings")
       :scene => open_scene(tab, "Just Gran")
       :link => tab.visit(link)
       :reload => tab.reload()
       :other_tab => tabs.reverse()
     }
 
+    // Undoing or redoing an edit writes over a song, just as making it does.
+    if saved_song(tab) == if_edited { wanted.retain(piece => piece != before) }
     kept = shelved_songs(tab) + [saved_song(tab)]
-    expect liked.all(piece => kept.has(piece))
+    expect wanted.all(piece => kept.has(piece))
   }
 }

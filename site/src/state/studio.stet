@@ -16,6 +16,9 @@ var gesture: Gesture? = none
 // seen and heard, but isn't saved or in the history until it's kept. Any other change drops it.
 var under_draft: Song? = none
 
+// Every surprise since the page was loaded, since Undo can bring back any of them.
+var surprises = List<Song>()
+
 // The child whose routine is on show.
 pub var kid = Kid.mia
 pub live chosen = @piece.child(@kid).with_implied_plan(@belt_steps)
@@ -36,7 +39,8 @@ pub fn change(make_change: fn(edit Song), during: Gesture? = none) {
 
   if during is none or during != @gesture { @history.record(@piece) }
   @gesture = during
-  show(changed)
+  keeping.keep(changed, @piece)
+  play(changed)
 }
 
 pub fn change_child(what: Change, during: Gesture? = none) {
@@ -69,14 +73,14 @@ pub fn undo_change() {
   drop_draft()
   var earlier = @piece
   @gesture = none
-  if @history.undo(edit earlier) { show(earlier) }
+  if @history.undo(edit earlier) { go_back_to(earlier) }
 }
 
 pub fn redo_change() {
   drop_draft()
   var later = @piece
   @gesture = none
-  if @history.redo(edit later) { show(later) }
+  if @history.redo(edit later) { go_back_to(later) }
 }
 
 // Shows someone else's song. It isn't saved over this person's own unless they change it.
@@ -96,9 +100,24 @@ pub fn open(take other: Song) {
   transport.seek(0.0)
 }
 
-fn show(take changed: Song) {
-  keeping.keep(changed, @piece)
-  play(changed)
+// One surprise just takes the place of another, or a run of them would bury the earlier songs.
+pub fn open_surprise(take made: Song) {
+  if @piece == @surprises.last() and not is_liked_surprise() {
+    change(it => it = copy made)
+    transport.seek(0.0)
+  } else {
+    open(made)
+  }
+
+  @surprises.push(made)
+}
+
+fn is_liked_surprise() -> Bool { @surprises.has(@piece) and keeping.is_liked(@piece) }
+
+// Undo and Redo can lead from one surprise to another, so they too move on from one that's liked.
+fn go_back_to(take version: Song) {
+  keeping.keep(version, if is_liked_surprise() { none } else { @piece })
+  play(version)
 }
 
 fn play(take changed: Song) {
