@@ -27,6 +27,22 @@ window.shades_in = async png => {
   return Array.from({ length: data.length / 4 },
     (_, at) => Math.abs(lightness(data[4 * at], data[4 * at + 1], data[4 * at + 2]) - page));
 };
+
+// One of each kind of mark that says something with no words, and a way to take it off and put it
+// back. That's whatever is empty in the panels, and whatever is singled out from its neighbors.
+window.find_marks = () => {
+  const kind = it => [it.parentElement, it].map(it => it.classList.value || it.localName).join(' > ');
+  window.marks = {};
+  for (const it of all(':is(.phrase, .tools) :empty:not(.icon *, button *, input)')) {
+    marks[kind(it)] ??= [it, on => it.style.visibility = on ? '' : 'hidden'];
+  }
+  for (const name of ['current', 'too-fast', 'harmony']) {
+    for (const it of all(`.${name}`)) {
+      marks[`${kind(it)}, as ${name}`] ??= [it, on => it.classList.toggle(name, on)];
+    }
+  }
+  return Object.keys(marks);
+};
 """
 
 
@@ -78,11 +94,35 @@ def the_routine_the_offer_and_the_beat_show(tab, theme):
     click(tab, "[aria-label='Back to the start']")
 
 
+def ink_of(tab, mark):
+    """Adds up the shades of the pixels that a mark changes."""
+    box = tab.run(f"marks[{mark!r}][0].getBoundingClientRect().toJSON()")
+    around = (box["x"] - 3, box["y"] - 3, box["width"] + 6, box["height"] + 6)
+    tab.run(f"marks[{mark!r}][1](false)")
+    without = shades(tab, *around)
+    tab.run(f"marks[{mark!r}][1](true)")
+    return sum(shade for shade, other in zip(shades(tab, *around), without) if shade != other)
+
+
+def no_mark_fades_away(tab):
+    marks, ink = tab.run("find_marks()"), {}
+    for theme in [None, "light", "dark"]:
+        set_theme(tab, theme)
+        ink[theme] = {mark: ink_of(tab, mark) for mark in marks}
+    faded = [f"{mark} ({theme})" for mark in marks for theme in ["light", "dark"]
+             if ink[theme][mark] < ink[None][mark] / 3]
+    assert len(marks) > 10 and not faded, faded
+
+
 with open_site(os.environ["SITE"], PROBES) as tab:
     tab.call("Emulation.setDeviceMetricsOverride", width=1440, height=1000, deviceScaleFactor=1,
              mobile=False)
     wait_for(tab, "!!document.querySelector('.beat')")
+    tab.run("pick('.settings select', 90)")
+    click(tab, "[aria-label='Go to beat 6']")
     tab.run("pick('.choices select', 30)")
+    no_mark_fades_away(tab)
+    click(tab, "[aria-label='Back to the start']")
     for theme in ["light", "dark"]:
         set_theme(tab, theme)
         the_routine_the_offer_and_the_beat_show(tab, theme)
