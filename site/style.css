@@ -65,3 +65,7 @@ label.inline select { width: auto; height: 1.9rem; min-height: 0; padding-block:
   .timeline { grid-template-columns: 2.4rem minmax(0, 1fr); }
   .axis-title { overflow: hidden; height: 0; }
 }
+
+@media (forced-colors: active) {
+  .cursor { width: 4px; margin-left: -2px; background: Highlight; }
+}

@@ -52,3 +52,10 @@ path, polyline { fill: none; stroke-linejoin: round; vector-effect: non-scaling-
 @media (max-width: 34rem) {
   .long { display: none; }
 }
+
+/* A contrast theme leaves a line's color alone, though it changes what's behind it. */
+@media (forced-colors: active) {
+  .lead { stroke: CanvasText; }
+  .bar-line { stroke: GrayText; }
+  .offered { stroke: LinkText; }
+}

@@ -48,3 +48,9 @@
 @media (max-width: 34rem) {
   .tune { min-height: 14rem; }
 }
+
+@media (forced-colors: active) {
+  .note { outline: 1px solid; outline-offset: -1px; }
+  .current { forced-color-adjust: none; border-color: CanvasText; outline-color: CanvasText; background: color-mix(in srgb, Highlight 30%, Canvas); }
+  .current .note { forced-color-adjust: auto; }
+}

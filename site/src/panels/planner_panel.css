@@ -42,3 +42,7 @@ h2 b { color: var(--color); }
 @media (max-width: 34rem) {
   .choices { grid-template-columns: 1fr 1fr; }
 }
+
+@media (forced-colors: active) {
+  .steps .harmony { border-left: 3px solid; }
+}

@@ -53,3 +53,17 @@
 @media (max-width: 34rem) {
   .scale span { display: none; }
 }
+
+/* A contrast theme wipes out every background that isn't one of its own colors. */
+@media (forced-colors: active) {
+  .ruler .current { forced-color-adjust: none; border-color: Highlight; outline-color: CanvasText; background: Highlight; color: HighlightText; }
+  .rows { forced-color-adjust: none; }
+  .rows div { border-bottom-color: color-mix(in srgb, CanvasText 20%, transparent); }
+  .rows .walk, .rows .ride { background: color-mix(in srgb, CanvasText 10%, transparent); }
+  .rows .too-fast { background: repeating-linear-gradient(135deg, GrayText 0 1px, transparent 0 7px); }
+  .frame { border-width: 2px; background: none; }
+  .bar, .tip { background: CanvasText; }
+
+  /* It's hollow, and goes round the routine's tip where they have the same speed. */
+  .offered { inset-inline: 0; height: 16px; margin-top: -8px; border-color: LinkText; background: none; }
+}
