@@ -1,5 +1,7 @@
 import test_tabs { BrowserTab, css, open_tab }
-import ../helpers { UnopenedSpeakers, fill_in, choose, listed_plans, open_with_two_plans, speeds }
+import ../helpers {
+  UnopenedSpeakers, fill_in, choose, listed_plans, open_just_gran, open_with_two_plans, speeds,
+}
 import ../state/speakers { Speakers }
 
 with test_tabs, Speakers = UnopenedSpeakers {}
@@ -174,4 +176,31 @@ test "an offer walks only until the next plan, and leaves that one be" {
   expect tab.count(css(".replaces")) == 0
   tab.click("Give Mia this routine")
   expect listed_plans(tab).size == 3
+}
+
+// It takes two suggestions to get this: a higher limit, and then a later meeting.
+fn open_with_impossible_wish() -> BrowserTab {
+  tab = open_just_gran()
+  choose(tab, "Pip")
+  fill_in(tab, "an octave up", 1, 2)
+  tab
+}
+
+test "taking a suggestion puts the focus on the planner's next button" {
+  tab = open_with_impossible_wish()
+  tab.press_in("Raise the limit to 2×", "enter")
+  expect tab.is_focused("Meet on beat 3 instead")
+  tab.press("enter")
+  expect tab.is_focused("Give Pip this routine") and listed_plans(tab) == []
+  tab.press("enter")
+  expect speeds(tab) == "120×1 0×1 60×14"
+}
+
+test "a double click on a suggestion doesn't press the button that takes its place" {
+  tab = open_with_impossible_wish()
+  tab.resize(390, 800)
+  tab.click("Raise the limit to 2×")
+  tab.point_at("Meet on beat 3 instead", 40.0, 28.0)
+  tab.double_click("Meet on beat 3 instead")
+  expect tab.is_enabled("Give Pip this routine") and listed_plans(tab) == []
 }
