@@ -204,3 +204,26 @@ test "a double click on a suggestion doesn't press the button that takes its pla
   tab.double_click("Meet on beat 3 instead")
   expect tab.is_enabled("Give Pip this routine") and listed_plans(tab) == []
 }
+
+// Some of these end in an offer, some in a plan that was waiting, and some with no way back.
+test "Enter on any of the planner's buttons does one thing, however it's held, and stays there" {
+  set_time_limit(120s)
+  tab = open_with_two_plans()
+  tab.type("Speed limit", "1¼×")
+  (start, meeting) = each((1, 2), (1, 7), (15, 16))
+  fill_in(tab, each("a fifth up", "reversed, an octave up"), start, meeting)
+  if each(false, true) { tab.click("Keep in tune") }
+  button = css(".planner button:enabled")
+  expect tab.count(button) == 1
+  while tab.count(button) == 1 {
+    before = tab.texts(css(".planner"))
+    tab.focus(button)
+    tab.key_down("enter")
+    for _ in 0..3 { tab.key_repeat("enter") }
+    tab.key_up("enter")
+    expect tab.is_focused(if tab.count(button) == 1 { button } else { css(".planner") })
+    tab.click("Undo")
+    expect tab.texts(css(".planner")) == before
+    tab.click("Redo")
+  }
+}
