@@ -29,6 +29,12 @@ fn set_meeting(meeting: Beat) {
   ask_for(Request { ..@wish, meeting, start: min(@wish.start, meeting - 1) })
 }
 
+// Only a key moves it. After a click, the space bar should play, and not press the next button.
+fn move_focus_on(press: PointerEvent) {
+  if press.click_count > 0 { return }
+  Window.focus_match(".planner:not(:has(button:enabled)), .planner button:enabled", 0)
+}
+
 // The steps as far as the beat `end`, on which the next plan or the next round starts.
 fn steps_of(proposal: Proposal, request: Request, end: Size) -> List<Step> {
   speeds = proposal.routine.speeds
@@ -75,7 +81,14 @@ fn replaced_plans() -> List<Text> {
 }
 
 pub view PlannerPanel() {
-  <section class="planner" aria-label="Planner">
+  // A press takes its own button away, so the focus goes to the next, or else to the planner. Enter
+  // may still be down then, and mustn't press that one too.
+  <section
+    class="planner"
+    aria-label="Planner"
+    tabindex="-1"
+    on.keydown={if event.key == "Enter" and event.repeat { event.prevent_default() }}
+  >
     <div class="heading">
       <h2>
         "Or choose a harmony, and let the page find " <b>"{studio.kid.title}'s"</b> " way back"
@@ -150,7 +163,10 @@ view Offer(proposal: Proposal) {
       class="adopt"
       aria-describedby="consequences"
       disabled={planning.on_offer is none}
-      on.click={studio.change_child(:follow_wish)}
+      on.click={
+        studio.change_child(:follow_wish)
+        move_focus_on(event)
+      }
     >
       if planning.on_offer is none {
         <Icon name={icons.check}/>
@@ -186,7 +202,12 @@ view Apology(refusal: Refusal) {
       <p class="refusal">
         "That harmony takes {ratio_text(needed)} speed, and {name}'s limit is {limit}."
       </p>
-      <button on.click={studio.change_child(:limit(needed))}>
+      <button
+        on.click={
+          studio.change_child(:limit(needed))
+          move_focus_on(event)
+        }
+      >
         "Raise the limit to {ratio_text(needed)}"
       </button>
     }
@@ -197,7 +218,14 @@ view Apology(refusal: Refusal) {
         "{name} can't sing that and reach Gran{manner} by beat {@wish.meeting + 1} without going {ruled_out}."
       </p>
       if studio.chosen.later_meeting(studio.belt_steps) is some(later) {
-        <button on.click={set_meeting(later)}>"Meet on beat {later + 1} instead"</button>
+        <button
+          on.click={
+            set_meeting(later)
+            move_focus_on(event)
+          }
+        >
+          "Meet on beat {later + 1} instead"
+        </button>
       } else {
         <p class="muted">"Try a harmony nearer the tune, an earlier start or a longer round."</p>
       }

@@ -196,6 +196,14 @@ test "taking a suggestion puts the focus on the planner's next button" {
   expect speeds(tab) == "120×1 0×1 60×14"
 }
 
+test "after a click on a suggestion, the space bar plays and gives nothing" {
+  tab = open_with_impossible_wish()
+  tab.click("Raise the limit to 2×")
+  tab.click("Meet on beat 3 instead")
+  tab.press("space")
+  expect tab.is_visible("Pause") and listed_plans(tab) == []
+}
+
 test "a double click on a suggestion doesn't press the button that takes its place" {
   tab = open_with_impossible_wish()
   tab.resize(390, 800)
