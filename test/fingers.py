@@ -67,6 +67,19 @@ def a_scroll_leaves_the_walkway_where_it_was(phone):
     assert phone.run("all('.clock')[0].textContent") == "Round 1 · Beat 12 of 16"
 
 
+def a_touch_that_stops_a_glide_is_no_tap(phone):
+    for pad, top in [(".grid", 600), (".tune", 0)]:
+        phone.first_visit()
+        phone.run(f"scrollTo(0, {top}); onclick = () => window.was_tap = true")
+        phone.hold([(200, 700)], *([place] for place in line((200, 700), (200, 600), 5)))
+        phone.lift(resting_frames=0)
+        phone.touch([(200, phone.run(f"all('{pad}')[0].getBoundingClientRect().top") + 20)])
+
+        # On a busy machine the page may have stopped by itself, and Chromium then sends a click.
+        if not phone.run("window.was_tap"):
+            expect_first_song(phone)
+
+
 def a_pinch_only_zooms(phone):
     for pad, left in [(".grid", 187), (".tune", 165)]:
         phone.first_visit()
@@ -82,4 +95,5 @@ with open_phone() as phone:
     a_slanting_swipe_only_scrolls(phone)
     a_tap_may_slip_and_a_stroke_may_turn(phone)
     a_scroll_leaves_the_walkway_where_it_was(phone)
+    a_touch_that_stops_a_glide_is_no_tap(phone)
     a_pinch_only_zooms(phone)

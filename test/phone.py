@@ -64,10 +64,10 @@ class Phone:
             self.tab.call("Input.dispatchTouchEvent", type=kind, touchPoints=points)
             fingers = len(places)
 
-    def lift(self, kind="touchEnd"):
-        # The fingers rest first, or the page would go on sliding under the next touch.
-        self.run("frames_pass(7)")
-        self.tab.call("Input.dispatchTouchEvent", type=kind, touchPoints=[])
+    def lift(self, resting_frames=7):
+        """Unless the fingers rest first, the page goes on gliding."""
+        self.run(f"frames_pass({resting_frames})")
+        self.tab.call("Input.dispatchTouchEvent", type="touchEnd", touchPoints=[])
         self.run("frames_pass(2)")
 
     def swipe(self, start, end, moves=25):
