@@ -96,10 +96,13 @@ pub view Sketchpad(columns: Int, rows: Int, on.draw: Mark, children: view(), ...
     finish()
   }
 
-  // Two fingers are a pinch, even if one is off the pad. The window hears of a finger after `press`
-  // does, so this ends the second one's stroke too.
-  fn listen_for_pinches() {
+  // Both of these hear of a finger after `press` does, and so end the stroke that it began.
+  fn listen_for_other_touches(pad: HTMLElement) {
+    // Two fingers are a pinch, even if one is off the pad.
     window.on_pointerdown(finger => if not finger.is_primary { abandon() })
+
+    // A touch can't be canceled if it's catching a page that's still gliding from a flick.
+    pad.on_touchstart(touch => if not touch.cancelable { abandon() }, passive: false)
   }
 
   fn abandon() {
@@ -115,7 +118,7 @@ pub view Sketchpad(columns: Int, rows: Int, on.draw: Mark, children: view(), ...
   <div
     class="sketchpad"
     role="group"
-    on.mount={listen_for_pinches()}
+    on.mount={listen_for_other_touches(element)}
     on.pointerdown={press(event)}
     on.pointermove={drag(event)}
     on.pointerup={lift(event)}
