@@ -1,5 +1,7 @@
 # Reviews
 
+Nothing below is still open. Both bugs and questions 3, 7 and 8 have been mended, and the owner settled the other questions: the page stays as it is.
+
 ## 2027-01-09, at e4b12d4
 
 **No bug found.** Everything was tried on the built page, in Chromium. Nobody listened by ear.

@@ -97,6 +97,27 @@ test "the space bar flips the switch, which changes no plan until that's given" 
   expect speeds(tab) == "90×4 0×2 60×10" and listed_plans(tab) == ["{fifth} in tune"]
 }
 
+test "flipping the switch makes a plan of a drawn routine that matches the new offer" {
+  tab = open_just_gran()
+  fill_in(tab, "a fourth up", 1, 12)
+  for beat in 1..=11 {
+    (key, presses) = if beat <= 7 {
+      ("up", 3)
+    } else if beat <= 10 {
+      ("down", 4)
+    } else {
+      ("up", 5)
+    }
+
+    for _ in 0..presses { tab.press_in("Beat {beat}", key) }
+  }
+
+  expect listed_plans(tab) == []
+  tab.click(switch)
+  expect listed_plans(tab) == ["1. a fourth up from 1, meeting on 12 in tune"]
+  expect speeds(tab) == "80×7 0×3 100×1 60×5"
+}
+
 test "a meeting that can't be made in tune is refused, and the first that can is offered" {
   tab = open_just_gran()
   fill_in(tab, "a minor third up", 1, 3)
