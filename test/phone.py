@@ -32,8 +32,8 @@ class Phone:
         self.tab, self.run = tab, tab.run
 
     def first_visit(self):
-        self.run("localStorage.clear(); window.is_old = true; location.replace('/')")
-        wait_for(self.tab, "!window.is_old && !!document.querySelector('.beat')")
+        self.tab.call("Page.navigate", url=self.run("localStorage.clear(); location.origin"))
+        wait_for(self.tab, "!!document.querySelector('.beat')")
 
     def click(self, label):
         self.run(f"""all('button, [role=menuitem]')
