@@ -1,6 +1,6 @@
 import test_tabs { BrowserTab, css, open_tab, role, wait }
 import ./helpers {
-  NoSpeakers, UnopenedSpeakers, belt_print, choose, fill_in, give, open_just_gran,
+  NoSpeakers, UnopenedSpeakers, belt_print, choose, fill_in, give, open_just_gran, open_scene,
   open_with_two_plans,
 }
 
@@ -46,8 +46,7 @@ test "the waveform on the belt has an outer and an inner edge, with 36 points a 
 test "the page fits a phone, even with the longest round and phrase" {
   tab = open_tab("/")
   tab.resize(360, 740)
-  tab.click("Scenes")
-  tab.click("Nearly there: a round")
+  open_scene(tab, "Nearly there: a round")
   expect not tab.overflows_horizontally(css("html"))
 }
 

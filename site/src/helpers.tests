@@ -56,10 +56,31 @@ pub fn give(tab: BrowserTab, harmony: Str, start: Int, meeting: Int) {
   tab.click(css(".adopt"))
 }
 
+// The offer's steps, such as "Beats 7–8: ride: silent".
+pub fn offered_steps(tab: BrowserTab) -> List<Text> {
+  tab.texts(css(".steps li > *")).chunks(3).map(step => step.join(": "))
+}
+
+// Presses Copy link, and gives the link as an address that a tab can open.
+pub fn copied_link(tab: BrowserTab) -> Text {
+  tab.click("Copy link")
+  "/#" + ((tab.copied() else "").cut('#').1 else panic("no link was copied"))
+}
+
+pub fn open_scene(tab: BrowserTab, title: Str) {
+  tab.click("Scenes")
+  tab.click(title)
+}
+
+// The title has the song's number, as in "1. Mine".
+pub fn open_earlier(tab: BrowserTab, title: Str) {
+  tab.click("Scenes")
+  tab.click(css(".earlier .title", text: title))
+}
+
 pub fn open_just_gran() -> BrowserTab {
   tab = open_tab("/")
-  tab.click("Scenes")
-  tab.click("Just Gran")
+  open_scene(tab, "Just Gran")
   tab
 }
 
@@ -70,6 +91,11 @@ pub fn open_with_two_plans() -> BrowserTab {
   give(tab, "an octave down", 9, 15)
   tab
 }
+
+// The routine that those two plans make, and how they're listed.
+pub const both_routine = "90×4 0×2 60×2 30×4 120×2 60×2"
+pub const fifth = "1. a fifth up from 1, meeting on 7"
+pub const octave = "2. an octave down from 9, meeting on 15"
 
 pub fn listed_plans(tab: BrowserTab) -> List<Text> {
   lines = tab.texts(css(".plan .choose"))

@@ -1,5 +1,5 @@
 import test_tabs { BrowserTab, css, open_tab }
-import ../helpers { UnopenedSpeakers, choose, speeds }
+import ../helpers { UnopenedSpeakers, choose, copied_link, give, open_just_gran, speeds }
 import ../state/speakers { Speakers }
 
 with test_tabs, Speakers = UnopenedSpeakers {}
@@ -9,28 +9,14 @@ fn misfits(tab: BrowserTab) -> List<Kid> {
   Kid.all.filter(kid => tab.has_text(css("[role=tab] .{kid.name}"), "plan doesn't fit"))
 }
 
-// In Just Gran, gives a child a plan that starts on the first beat and goes forward only.
-fn planned(name: Str, harmony: Str, meeting: Int) -> BrowserTab {
-  tab = open_tab("/")
-  tab.click("Scenes")
-  tab.click("Just Gran")
-  choose(tab, name)
-  tab.type("Harmony", harmony)
-  tab.type("Meet on beat", "{meeting}")
-  tab.type("Way back", "forward only")
-  tab.click("Give {name} this routine")
-  tab
-}
-
 test "a plan that the belt has no room for waits, through a reload or a link too" {
-  var tab = planned("Pip", "reversed, same pitch", 5)
+  var tab = open_just_gran()
+  choose(tab, "Pip")
+  give(tab, "reversed, same pitch", 1, 5)
   tab.type("Phrase on the belt", "la ".repeat(12))
   match each("stay", "reload", "link") {
     "reload" => tab.reload()
-    "link" => {
-      tab.click("Copy link")
-      tab = open_tab("/#" + ((tab.copied() else "").cut('#').1 else ""), browser: "friend")
-    }
+    "link" => tab = open_tab(copied_link(tab), browser: "friend")
     else => {}
   }
 
@@ -44,7 +30,9 @@ test "a plan that the belt has no room for waits, through a reload or a link too
 
 test "the sign shows on any screen, and doesn't move the grid" {
   set_time_limit(120s)
-  tab = planned("Theo", "reversed, same pitch", 5)
+  tab = open_just_gran()
+  choose(tab, "Theo")
+  give(tab, "reversed, same pitch", 1, 5)
   tab.type("Speed limit", "1×")
   tab.resize(each(360, 390, 600, 1130, 1366), 800)
   height = tab.bounding_box(css(".kids")).height
@@ -55,7 +43,9 @@ test "the sign shows on any screen, and doesn't move the grid" {
 }
 
 test "a lower limit replans a child, and one Undo takes it all back" {
-  tab = planned("Theo", "an octave down", 7)
+  tab = open_just_gran()
+  choose(tab, "Theo")
+  give(tab, "an octave down", 1, 7)
   expect speeds(tab) == "30×4 120×2 60×10"
   tab.type("Speed limit", "1½×")
   expect speeds(tab) == "30×3 90×3 60×10" and tab.has_text(css(".ending"), "from beat 7")

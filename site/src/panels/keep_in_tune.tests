@@ -1,19 +1,16 @@
 // The planner's "Keep in tune" switch, from the fields to the list and the saved song.
 import test_tabs { BrowserTab, css, open_tab }
-import ../helpers { UnopenedSpeakers, choose, fill_in, give, listed_plans, open_just_gran, speeds }
+import ../helpers {
+  UnopenedSpeakers, both_routine, choose, copied_link, fifth, fill_in, give, listed_plans, octave,
+  offered_steps, open_earlier, open_just_gran, open_scene, speeds,
+}
 import ../rules/scenes { Scene }
 import ../state/speakers { Speakers }
 
 with test_tabs, Speakers = UnopenedSpeakers {}
 
 const switch = "Keep in tune"
-const both_routine = "90×4 0×2 60×2 30×4 120×2 60×2"
-const fifth = "1. a fifth up from 1, meeting on 7"
-const octave = "2. an octave down from 9, meeting on 15 in tune"
-
-fn offer(tab: BrowserTab) -> Text {
-  tab.texts(css(".steps li > *")).chunks(3).map(step => "{step[0]}: {step[1]}").join(". ")
-}
+const tuned_octave = "{octave} in tune"
 
 fn open_with_second_in_tune() -> BrowserTab {
   tab = open_just_gran()
@@ -26,10 +23,17 @@ fn open_with_second_in_tune() -> BrowserTab {
 test "a fourth up gives up a beat to come back in tune, and one Undo takes the plan back" {
   tab = open_just_gran()
   fill_in(tab, "a fourth up", 1, 12)
-  expect offer(tab)
-    .starts_with("Beats 1–8: skip at 1⅓×. Beats 9–10: dawdle at 0.12×. Beat 11: dawdle at 0.10×.")
+  expect offered_steps(tab)[..3] == [
+    "Beats 1–8: skip at 1⅓×: a fourth up",
+    "Beats 9–10: dawdle at 0.12×: 37.2 semitones down",
+    "Beat 11: dawdle at 0.10×: 39.9 semitones down",
+  ]
   tab.click(switch)
-  expect offer(tab).starts_with("Beats 1–7: skip at 1⅓×. Beats 8–10: ride. Beat 11: run at 1⅔×.")
+  expect offered_steps(tab)[..3] == [
+    "Beats 1–7: skip at 1⅓×: a fourth up",
+    "Beats 8–10: ride: silent",
+    "Beat 11: run at 1⅔×: a sixth up",
+  ]
   tab.click("Give Mia this routine")
   expect speeds(tab) == "80×7 0×3 100×1 60×5"
   expect listed_plans(tab) == ["1. a fourth up from 1, meeting on 12 in tune"]
@@ -41,7 +45,10 @@ test "a way back that may run backward is kept in tune too" {
   tab = open_just_gran()
   fill_in(tab, "a major third up", 1, 13)
   tab.type("Way back", "may run backward")
-  expect offer(tab).starts_with("Beats 1–11: skip at 1¼×. Beat 12: run backward at 1.75×.")
+  expect offered_steps(tab)[..2] == [
+    "Beats 1–11: skip at 1¼×: a major third up",
+    "Beat 12: run backward at 1.75×: reversed, 9.7 semitones up",
+  ]
   tab.click(switch)
   tab.click("Give Mia this routine")
   expect speeds(tab) == "75×10 0×1 -30×1 60×4"
@@ -50,7 +57,7 @@ test "a way back that may run backward is kept in tune too" {
 test "a minor third up gives up four beats" {
   tab = open_just_gran()
   fill_in(tab, "a minor third up", 1, 12)
-  expect offer(tab).starts_with("Beats 1–9: skip at 1⅕×.")
+  expect offered_steps(tab)[0] == "Beats 1–9: skip at 1⅕×: a minor third up"
   tab.click(switch)
   tab.click("Give Mia this routine")
   expect speeds(tab) == "72×5 45×5 75×1 60×5"
@@ -58,7 +65,7 @@ test "a minor third up gives up four beats" {
 
 test "the switch belongs to the plan, and choosing a plan sets it" {
   tab = open_with_second_in_tune()
-  expect speeds(tab) == both_routine and listed_plans(tab) == [fifth, octave]
+  expect speeds(tab) == both_routine and listed_plans(tab) == [fifth, tuned_octave]
   tab.click(css(".plan:first-child .choose"))
   expect not tab.is_checked(switch) and tab.is_disabled("Mia is doing this")
   tab.click(css(".plan:last-child .choose"))
@@ -69,23 +76,20 @@ test "the switch belongs to the plan, and choosing a plan sets it" {
 
 test "a plan stays in tune through a link, a lower limit and a reload" {
   tab = open_with_second_in_tune()
-  tab.click("Copy link")
-  friend = open_tab("/#" + ((tab.copied() else "").cut('#').1 else ""), browser: "friend")
+  friend = open_tab(copied_link(tab), browser: "friend")
   friend.type("Speed limit", "1⅓×")
   expect speeds(friend) == "80×4 0×2 60×2 30×1 75×2 80×2 60×3"
   friend.reload()
   friend.type("Speed limit", "2×")
-  expect speeds(friend) == both_routine and listed_plans(friend) == [fifth, octave]
+  expect speeds(friend) == both_routine and listed_plans(friend) == [fifth, tuned_octave]
 }
 
 test "an earlier song's plan is still in tune" {
   tab = open_with_second_in_tune()
-  tab.click("Scenes")
-  tab.click("One big chord")
+  open_scene(tab, "One big chord")
   tab.reload()
-  tab.click("Scenes")
-  tab.click(css("[role=menuitem] .title"))
-  expect listed_plans(tab) == [fifth, octave] and tab.is_checked(switch)
+  open_earlier(tab, "1. Please stand on the right")
+  expect listed_plans(tab) == [fifth, tuned_octave] and tab.is_checked(switch)
 }
 
 test "the space bar flips the switch, which changes no plan until that's given" {
@@ -134,8 +138,7 @@ test "the switch starts off, and is off in every scene" {
   tab = open_tab("/")
   expect not tab.is_checked(switch)
   tab.click(switch)
-  tab.click("Scenes")
-  tab.click(each(Scene.all).title)
+  open_scene(tab, each(Scene.all).title)
   for name in ["Mia", "Theo", "Juno", "Pip"] {
     choose(tab, name)
     expect not tab.is_checked(switch) and tab.count(css(".tuned")) == 0

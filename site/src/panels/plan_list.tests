@@ -1,14 +1,11 @@
 import test_tabs { BrowserTab, css, open_tab }
 import ../helpers {
-  UnopenedSpeakers, choose, draw, give, listed_plans, open_just_gran, open_with_two_plans, speeds,
+  UnopenedSpeakers, both_routine, choose, copied_link, draw, fifth, give, listed_plans, octave,
+  open_just_gran, open_scene, open_with_two_plans, speeds,
 }
 import ../state/speakers { Speakers }
 
 with test_tabs, Speakers = UnopenedSpeakers {}
-
-const both_routine = "90×4 0×2 60×2 30×4 120×2 60×2"
-const fifth = "1. a fifth up from 1, meeting on 7"
-const octave = "2. an octave down from 9, meeting on 15"
 
 fn has_both(tab: BrowserTab) -> Bool {
   speeds(tab) == both_routine and listed_plans(tab) == [fifth, octave] and signs(tab) == []
@@ -31,8 +28,7 @@ fn fields(tab: BrowserTab) -> List<Text> {
 test "plans are listed in order, whichever was given first" {
   expect has_both(open_with_two_plans())
   tab = open_tab("/", browser: "other")
-  tab.click("Scenes")
-  tab.click("Just Gran")
+  open_scene(tab, "Just Gran")
   expect tab.has_text(css(".plans"), "Mia has no plans.")
   give(tab, "an octave down", 9, 15)
   give(tab, "a fifth up", 1, 7)
@@ -57,8 +53,7 @@ test "a short round shows the meeting in use, and a plan beyond it lasts through
   expect listed_plans(tab) == [fifth, "2. an octave down from 9, meeting on 12"]
   tab.type("Round", "8 beats")
   expect speeds(tab) == "90×4 0×2 60×2" and listed_plans(tab) == [fifth, "{octave} doesn't fit"]
-  tab.click("Copy link")
-  friend = open_tab("/#" + ((tab.copied() else "").cut('#').1 else ""), browser: "friend")
+  friend = open_tab(copied_link(tab), browser: "friend")
   friend.type("Round", "16 beats")
   expect has_both(friend)
 }

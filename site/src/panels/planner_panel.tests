@@ -1,14 +1,11 @@
 import test_tabs { BrowserTab, css, open_tab }
 import ../helpers {
-  UnopenedSpeakers, fill_in, choose, listed_plans, open_just_gran, open_with_two_plans, speeds,
+  UnopenedSpeakers, choose, fill_in, listed_plans, offered_steps, open_just_gran,
+  open_with_two_plans, speeds,
 }
 import ../state/speakers { Speakers }
 
 with test_tabs, Speakers = UnopenedSpeakers {}
-
-fn plan(tab: BrowserTab) -> List<Text> {
-  tab.texts(css(".steps li > *")).chunks(3).map(step => step.join(": "))
-}
 
 test "a proposal is spelled out, and changes nothing until it's taken up" {
   tab = open_tab("/")
@@ -17,7 +14,7 @@ test "a proposal is spelled out, and changes nothing until it's taken up" {
   tab.type("Meet on beat", "9")
 
   // Six beats at 1⅓ cover the eight that Gran walks.
-  expect plan(tab) == [
+  expect offered_steps(tab) == [
     "Beats 1–6: skip at 1⅓×: a fourth up",
     "Beats 7–8: ride: silent",
     "Beats 9–16: walk with Gran: in step",
@@ -38,7 +35,7 @@ test "a proposal is spelled out, and changes nothing until it's taken up" {
 test "a later start keeps the beats before it, and the way back may be backward" {
   tab = open_tab("/")
   choose(tab, "Juno")
-  expect plan(tab) == [
+  expect offered_steps(tab) == [
     "Beats 1–4: as now: kept from the grid",
     "Beats 5–11: run at 2×: an octave up",
     "Beat 12: run backward at 2×: reversed, an octave up",
@@ -75,7 +72,7 @@ test "a meeting that's too soon is refused, and the first that works is offered"
 test "the start and the meeting stay in order, and inside the round" {
   tab = open_tab("/")
   tab.type("From beat", "15")
-  expect plan(tab).is_empty() and tab.has_text(css(".refusal"), "by beat 16")
+  expect offered_steps(tab).is_empty() and tab.has_text(css(".refusal"), "by beat 16")
   tab.type("Meet on beat", "5")
   expect (tab.value("From beat"), tab.value("Meet on beat")) == ("3", "4")
   tab.type("Meet on beat", "14")
@@ -111,7 +108,7 @@ test "on a belt of any length, the plan that's offered is the one that's taken, 
   tab.type("Round", "20 beats")
   tab.type("Harmony", "an octave up")
   tab.type("Meet on beat", "{tiles + 1}")
-  expect plan(tab)[0] == "Beats 1–{tiles}: run at 2×: an octave up"
+  expect offered_steps(tab)[0] == "Beats 1–{tiles}: run at 2×: an octave up"
   tab.click("Give Mia this routine")
   expect speeds(tab) == "120×{tiles} 60×{20 - tiles}" and tab.count(css(".label")) == tiles
   tab.click("Go to beat {tiles + 1}")
@@ -134,7 +131,7 @@ test "a child who would have to go backward isn't said to be too slow" {
   expect tab.texts(css(".refusal"))
     == ["Mia can't sing that and reach Gran by beat 12 without going backward or over 2×."]
   tab.type("Way back", "may run backward")
-  expect plan(tab)[3] == "Beat 11: run backward at 1½×: reversed, a fifth up"
+  expect offered_steps(tab)[3] == "Beat 11: run backward at 1½×: reversed, a fifth up"
 }
 
 test "a refusal names backward if that's all that stands in the way, and never if it's allowed" {
@@ -167,7 +164,7 @@ test "an offer names the plans that share a beat with it, and takes their place"
 test "an offer walks only until the next plan, and leaves that one be" {
   tab = open_with_two_plans()
   fill_in(tab, "an octave up", 1, 5)
-  expect plan(tab).last() == "Beats 5–8: walk with Gran: in step"
+  expect offered_steps(tab).last() == "Beats 5–8: walk with Gran: in step"
   expect tab.texts(css("#consequences"))
     == ["Replaces plan 1 (a fifth up). Later plans are worked out afresh."]
   tab.click("Give Mia this routine")

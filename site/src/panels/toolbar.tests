@@ -1,5 +1,5 @@
 import test_tabs { css, open_tab, wait }
-import ../helpers { UnopenedSpeakers, belt_print, choose, speeds }
+import ../helpers { UnopenedSpeakers, belt_print, choose, open_scene, speeds }
 import ../state/speakers { Speakers }
 
 with test_tabs, Speakers = UnopenedSpeakers {}
@@ -8,8 +8,7 @@ test "a scene replaces the song and starts from the top, and Undo brings the son
   tab = open_tab("/")
   tab.type("Phrase on the belt", "Mine")
   tab.click("Go to beat 9")
-  tab.click("Scenes")
-  tab.click("Wrong way, Theo")
+  open_scene(tab, "Wrong way, Theo")
   expect belt_print(tab) == "DONOTRUNONTHEWALK-WAY"
   expect tab.texts(css(".clock")) == ["Round 1 · Beat 1 of 8"]
   choose(tab, "Theo")

@@ -1,6 +1,9 @@
 import random { Rng }
 import test_tabs { BrowserTab, css, open_blank_tab, open_tab, wait }
-import ../helpers { UnopenedSpeakers, belt_print, listed_plans, open_with_two_plans, speeds }
+import ../helpers {
+  UnopenedSpeakers, belt_print, copied_link, listed_plans, open_earlier, open_scene,
+  open_with_two_plans, speeds,
+}
 import ./speakers { Speakers }
 
 with test_tabs, Speakers = UnopenedSpeakers {}
@@ -11,19 +14,13 @@ fn shared_address() -> Text {
   tab = open_tab("/", browser: "sender")
   tab.type(field, "Olé")
   tab.press_in("Beat 1", "up")
-  tab.click("Copy link")
-  "/#" + ((tab.copied() else "").cut('#').1 else "")
+  copied_link(tab)
 }
 
 fn friend_with_a_song() -> BrowserTab {
   tab = open_tab("/", browser: "friend")
   tab.type(field, "Mine")
   tab
-}
-
-fn open_scene(tab: BrowserTab, title: Str) {
-  tab.click("Scenes")
-  tab.click(title)
 }
 
 // Whether someone who comes back later finds this song, on the belt or in the menu.
@@ -175,11 +172,6 @@ fn songs_in_menu(tab: BrowserTab) -> List<Text> {
   listed = tab.texts(css(".earlier .title"))
   tab.press("escape")
   listed
-}
-
-fn open_earlier(tab: BrowserTab, title: Str) {
-  tab.click("Scenes")
-  tab.click(css(".earlier .title", text: title))
 }
 
 test "the earlier songs are listed newest first, and a song's own edits aren't among them" {
@@ -384,9 +376,8 @@ test "a surprise whose link was copied, in any tab, is lost only by writing over
         surprises.push(saved_song(tab))
       }
       :copy_link => {
-        tab.click("Copy link")
-        code = (tab.copied() else "").cut_text(link_prefix).1 else ""
-        copied = song_in_link(code) else panic("no link was copied")
+        code = copied_link(tab).trim_prefix("/#{link_prefix}")
+        copied = song_in_link(code) else panic("the link holds no song")
         if surprises.has(copied) { wanted.push(copied) }
       }
       :undo => if tab.is_enabled("Undo") { tab.click("Undo") }

@@ -1,7 +1,9 @@
 // Songs as earlier releases saved and shared them.
 import codec
+import json
 import test_tabs { BrowserTab, css, open_blank_tab }
-import ../helpers { UnopenedSpeakers, choose, listed_plans, speeds }
+import ../helpers { UnopenedSpeakers, choose, listed_plans, open_earlier, speeds }
+import ../rules/song { Song }
 import ./speakers { Speakers }
 
 with test_tabs, Speakers = UnopenedSpeakers {}
@@ -55,10 +57,7 @@ fn opened(saved: Str, source: Source) -> BrowserTab {
   }
 
   tab.visit(if source == :link { "/#song=" + codec.base64_url(saved) } else { "/" })
-  if source == :earlier_songs {
-    tab.click("Scenes")
-    tab.click(css("[role=menuitem] .title"))
-  }
+  if source == :earlier_songs { open_earlier(tab, "1. {json.decode<Song>(saved).words}") }
 
   tab
 }
