@@ -1,46 +1,44 @@
+import ./helpers { runs }
+
 const walk = Routine { speeds: List.filled(16, walking) }
 
 fn request(harmony: Speed, meeting: Beat, may_reverse: Bool = true, start: Beat = 0) -> Request {
   Request { harmony, start, meeting, may_reverse }
 }
 
-fn moves(proposal: Proposal) -> List<(Int, Int)> {
-  routine.moves_of(proposal.routine.speeds).map(move => (Int(move.speed), move.beats))
-}
-
 test "a child who sings a fifth gets ahead, and rides until the grown-up arrives" {
   proposal = propose(walk, request(90, 12, may_reverse: false), 120, 960)
-  expect moves(proposal) == [(90, 8), (0, 4), (60, 4)]
+  expect runs(proposal.routine) == "90×8 0×4 60×4"
   expect proposal.harmony_beats == 8
 }
 
 test "running backward lets the harmony last longer" {
-  expect moves(propose(walk, request(90, 12), 120, 960)) == [(90, 10), (-90, 2), (60, 4)]
+  expect runs(propose(walk, request(90, 12), 120, 960).routine) == "90×10 -90×2 60×4"
 }
 
 test "a child who sings low falls behind, and runs to catch up" {
-  expect moves(propose(walk, request(30, 12), 120, 960)) == [(30, 8), (120, 4), (60, 4)]
+  expect runs(propose(walk, request(30, 12), 120, 960).routine) == "30×8 120×4 60×4"
   forward = request(30, 12, may_reverse: false)
-  expect moves(propose(walk, forward, 90, 960)) == [(30, 6), (90, 6), (60, 4)]
+  expect runs(propose(walk, forward, 90, 960).routine) == "30×6 90×6 60×4"
 }
 
 test "a child who is far behind can meet the grown-up by going the other way round" {
-  expect moves(propose(walk, request(30, 12), 90, 960)) == [(30, 7), (-90, 5), (60, 4)]
+  expect runs(propose(walk, request(30, 12), 90, 960).routine) == "30×7 -90×5 60×4"
 }
 
 test "gaining a whole lap needs no way back" {
-  expect moves(propose(walk, request(120, 8), 120, 480)) == [(120, 8), (60, 8)]
+  expect runs(propose(walk, request(120, 8), 120, 480).routine) == "120×8 60×8"
 }
 
 test "the beats before the start are kept, and what they lost is made up" {
   late = Routine { speeds: [0, 0, 45, 45, 45, 45, 45, 45] }
   proposal = propose(late, request(90, 6, start: 2), 120, 960)
-  expect moves(proposal) == [(0, 2), (90, 4), (60, 2)]
+  expect runs(proposal.routine) == "0×2 90×4 60×2"
 }
 
 test "speeds with no name are used when no named ones add up" {
   proposal = propose(walk, request(72, 6, may_reverse: false, start: 2), 120, 960)
-  expect moves(proposal) == [(60, 2), (72, 3), (24, 1), (60, 10)]
+  expect runs(proposal.routine) == "60×2 72×3 24×1 60×10"
 }
 
 test "what can't be done is refused, with the reason" {

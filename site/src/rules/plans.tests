@@ -1,5 +1,5 @@
 import json
-import ./routine
+import ./helpers { runs_of }
 import ./scenes { Scene }
 import ./song { Song }
 
@@ -17,11 +17,6 @@ fn with_both() -> Song {
   piece
 }
 
-// Mia's routine, as runs of a speed.
-fn runs(piece: Song) -> Text {
-  routine.moves_of(piece.child(:mia).routine.speeds).map(it => "{it.speed}×{it.beats}").join(" ")
-}
-
 fn waiting(piece: Song) -> List<Request> {
   mia = piece.child(:mia)
   mia.plans.filter(plan => not fits(plan, mia.routine, piece.belt_steps()))
@@ -30,14 +25,14 @@ fn waiting(piece: Song) -> List<Request> {
 test "two plans make the same routine, whichever is given first" {
   var piece = Scene.empty.song()
   for plan in each([fifth, octave], [octave, fifth]) { give(edit piece, plan) }
-  expect runs(piece) == "90×4 0×2 60×2 30×4 120×2 60×2"
+  expect runs_of(piece, :mia) == "90×4 0×2 60×2 30×4 120×2 60×2"
   expect piece.child(:mia).plans == [fifth, octave]
 }
 
 test "a plan that waits doesn't hold up a later one" {
   var piece = with_both()
   piece.change(:mia, :limit(80))
-  expect runs(piece) == "80×4 0×2 60×2 30×1 74×5 60×2" and waiting(piece) == [fifth]
+  expect runs_of(piece, :mia) == "80×4 0×2 60×2 30×1 74×5 60×2" and waiting(piece) == [fifth]
   piece.change(:mia, :limit(120))
   expect piece == with_both()
 }
@@ -45,9 +40,9 @@ test "a plan that waits doesn't hold up a later one" {
 test "a short round brings the last meeting forward, and a plan that's beyond it waits" {
   var piece = with_both()
   piece.resize(12)
-  expect runs(piece) == "90×4 0×2 60×2 30×2 120×1 60×1" and waiting(piece) == []
+  expect runs_of(piece, :mia) == "90×4 0×2 60×2 30×2 120×1 60×1" and waiting(piece) == []
   piece.resize(8)
-  expect runs(piece) == "90×4 0×2 60×2" and waiting(piece) == [octave]
+  expect runs_of(piece, :mia) == "90×4 0×2 60×2" and waiting(piece) == [octave]
   piece.resize(16)
   expect piece.child(:mia) == with_both().child(:mia)
 }
@@ -72,16 +67,16 @@ test "a plan that's given leaves the beats after the next plan, and those of one
   piece.change(:mia, :limit(60))
 
   // The second plan fits by losing a lap, which it can't once the first has her in step.
-  expect runs(piece) == "60×4 0×2 60×1 0×1 30×2 0×4 60×1 0×1"
+  expect runs_of(piece, :mia) == "60×4 0×2 60×1 0×1 30×2 0×4 60×1 0×1"
   give(edit piece, Request { harmony: 60, start: 0, meeting: 2, may_reverse: false })
-  expect runs(piece) == "60×8 30×2 0×4 60×1 0×1" and waiting(piece) == [octave]
+  expect runs_of(piece, :mia) == "60×8 30×2 0×4 60×1 0×1" and waiting(piece) == [octave]
 }
 
 test "removing a plan turns its beats to walking, and the later ones are worked out afresh" {
   var piece = with_both()
   piece.change(:mia, :limit(80))
   piece.change(:mia, :remove_plan(fifth))
-  expect runs(piece) == "60×8 30×2 75×4 60×2" and piece.child(:mia).plans == [octave]
+  expect runs_of(piece, :mia) == "60×8 30×2 75×4 60×2" and piece.child(:mia).plans == [octave]
 }
 
 test "a plan that's removed stays away, even if its beats were all walking" {
@@ -93,7 +88,7 @@ test "a plan that's removed stays away, even if its beats were all walking" {
   expect piece.child(:mia).plans == [unison]
   piece.change(:mia, :remove_plan(unison))
   piece.change(:mia, :limit(90))
-  expect piece.child(:mia).plans == [] and runs(piece) == "90×1 0×1 60×14"
+  expect piece.child(:mia).plans == [] and runs_of(piece, :mia) == "90×1 0×1 60×14"
 }
 
 test "a saved child whose plans share a beat isn't read" {
@@ -107,9 +102,9 @@ fn in_tune(plan: Request) -> Request { Request { ..plan, keeps_in_tune: true } }
 test "a plan that's kept in tune still is when it's worked out afresh" {
   var piece = with_both()
   give(edit piece, in_tune(octave))
-  expect runs(piece) == runs(with_both())
+  expect runs_of(piece, :mia) == runs_of(with_both(), :mia)
   piece.change(:mia, :limit(80))
-  expect runs(piece) == "80×4 0×2 60×2 30×1 75×2 80×2 60×3" and waiting(piece) == [fifth]
+  expect runs_of(piece, :mia) == "80×4 0×2 60×2 30×1 75×2 80×2 60×3" and waiting(piece) == [fifth]
 }
 
 test "a plan that's kept in tune is slowed to named speeds while it waits" {
@@ -119,13 +114,13 @@ test "a plan that's kept in tune is slowed to named speeds while it waits" {
     give(edit piece, plan)
   }
 
-  expect runs(piece) == "120×3 -120×1 60×4 120×3 -120×1 60×4"
+  expect runs_of(piece, :mia) == "120×3 -120×1 60×4 120×3 -120×1 60×4"
   piece.change(:mia, :limit(100))
-  expect runs(piece) == "100×3 -90×1 60×4 100×3 -100×1 60×4" and waiting(piece).size == 2
+  expect runs_of(piece, :mia) == "100×3 -90×1 60×4 100×3 -100×1 60×4" and waiting(piece).size == 2
   piece.change(:mia, :limit(79))
-  expect runs(piece) == "75×3 -60×1 60×4 79×3 -79×1 60×4"
+  expect runs_of(piece, :mia) == "75×3 -60×1 60×4 79×3 -79×1 60×4"
   piece.change(:mia, :limit(120))
-  expect runs(piece) == "120×3 -120×1 60×4 120×3 -120×1 60×4"
+  expect runs_of(piece, :mia) == "120×3 -120×1 60×4 120×3 -120×1 60×4"
 }
 
 test "when a short round grows, the fields go back to the first of two plans that looked alike" {

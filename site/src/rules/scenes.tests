@@ -1,15 +1,11 @@
 import json
-import ./routine
-
-fn moves(scene: Scene, kid: Kid) -> List<(Int, Int)> {
-  speeds = scene.song().child(kid).routine.speeds
-  routine.moves_of(speeds).map(move => (Int(move.speed), move.beats))
-}
+import ./helpers { runs_of }
 
 test "the first scene has walking, riding and running backward" {
-  expect moves(:announcement, :mia) == [(90, 8), (0, 4), (60, 4)]
-  expect moves(:announcement, :theo) == [(30, 8), (0, 4), (60, 4)]
-  expect moves(:announcement, :juno) == [(0, 4), (120, 7), (-120, 1), (60, 4)]
+  first = Scene.announcement.song()
+  expect runs_of(first, :mia) == "90×8 0×4 60×4"
+  expect runs_of(first, :theo) == "30×8 0×4 60×4"
+  expect runs_of(first, :juno) == "0×4 120×7 -120×1 60×4"
 }
 
 test "in the planned scenes, every child on the belt meets Gran" {

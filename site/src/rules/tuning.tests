@@ -1,3 +1,4 @@
+import ./helpers { runs }
 import ./planner { Proposal, Refusal, Request }
 import ./routine { Routine }
 import ./speed { Limit }
@@ -9,19 +10,16 @@ fn in_tune(harmony: Speed, meeting: Beat, may_reverse: Bool = false, start: Beat
   Request { harmony, start, meeting, may_reverse, keeps_in_tune: true }
 }
 
-// The speeds before the meeting, on a belt of eight tiles.
-fn runs(asked: Request) -> Text {
-  speeds = planner.propose(walk, asked, 120, 480).routine.speeds[..asked.meeting]
-  routine.moves_of(speeds).map(move => "{move.speed}×{move.beats}").join(" ")
-}
+// What's offered on a belt of eight tiles.
+fn offered(asked: Request) -> Routine { planner.propose(walk, asked, 120, 480).routine }
 
-expect runs(in_tune(80, 11)) == "80×7 0×3 100×1"
-expect runs(in_tune(75, 12, may_reverse: true)) == "75×10 0×1 -30×1"
-expect runs(in_tune(72, 11)) == "72×5 45×5 75×1"
+expect runs(offered(in_tune(80, 11))) == "80×7 0×3 100×1 60×13"
+expect runs(offered(in_tune(75, 12, may_reverse: true))) == "75×10 0×1 -30×1 60×12"
+expect runs(offered(in_tune(72, 11))) == "72×5 45×5 75×1 60×13"
 
 test "a meeting that only an unnamed speed can make is refused" {
-  expect runs(Request { ..in_tune(72, 2), keeps_in_tune: false }) == "72×1 48×1"
-  expect runs(in_tune(72, 2)) fails Refusal.too_soon
+  expect runs(offered(Request { ..in_tune(72, 2), keeps_in_tune: false })) == "72×1 48×1 60×22"
+  expect offered(in_tune(72, 2)) fails Refusal.too_soon
 }
 
 // Follows every place that a child could be in, a beat at a time, to find the longest harmony.
