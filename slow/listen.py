@@ -9,8 +9,8 @@ import time
 
 sys.dont_write_bytecode = True
 sys.path.insert(0, "test")
-from chromium import open_site
-from listening import EAR, child, click, expect_pitch, open_song, wait_for
+from listening import EAR, expect_pitch
+from page import child, click, click_button, open_page, open_song, wait_for
 
 # Mia is alone on a belt of chimes at 440 Hz, and a beat lasts 1.2 seconds.
 SONG = {
@@ -27,7 +27,7 @@ def expect_on_beat(tab, beat, seconds_in, hertz, what):
 
 
 subprocess.run(["stet", "build"], check=True)
-with open_site("site/tmp/site", EAR) as tab:
+with open_page(EAR, folder="site/tmp/site") as tab:
     open_song(tab, SONG)
     time.sleep(2)
     click(tab, ".play")
@@ -37,10 +37,10 @@ with open_site("site/tmp/site", EAR) as tab:
     expect_on_beat(tab, 4, 0.5, 660, "running backward")
     expect_on_beat(tab, 5, 0.4, 220, "dawdling")
 
-    click(tab, "[aria-label='Go to beat 2']")
+    click_button(tab, "Go to beat 2")
     expect_on_beat(tab, 2, 0.3, 880, "after going back to the run")
 
-    click(tab, "[aria-label='Go to beat 6']")
+    click_button(tab, "Go to beat 6")
     tab.run("""for (const note of document.querySelectorAll('.tune [role=slider]'))
       note.dispatchEvent(new KeyboardEvent('keydown', { key: 'ArrowDown', bubbles: true }))""")
     expect_on_beat(tab, 8, 0.7, 392, "after lowering the tune")
@@ -63,7 +63,7 @@ window.watchAfter = async selector => {
   return frames;
 };
 """
-with open_site("site/tmp/site", SLOW_HEADPHONES) as tab:
+with open_page(SLOW_HEADPHONES, folder="site/tmp/site") as tab:
     open_song(tab, {**SONG, "tempo": 120})
     time.sleep(2)
     for button in [".play", "[aria-label='Go to beat 5']"]:

@@ -95,8 +95,7 @@ with open_phone() as phone:
     for pad, scene in [(".grid", "The announcement"), (".grid", "Nearly there: a round"),
                        (".tune", "Nearly there: a round")]:
         phone.first_visit()
-        phone.click("Scenes")
-        phone.click(scene)
+        phone.open_scene(scene)
         for kind in KINDS * 4:
             moments = kind(phone.bring_to_middle(pad))
             song, view = phone.song(), phone.view()
@@ -112,7 +111,7 @@ with open_phone() as phone:
             if kind is stroke and not has_drawn:
                 faults.append(f"a stroke on {pad} drew nothing: {moments}")
             if has_drawn:
-                phone.click("Undo")
+                phone.click_button("Undo")
 
 print(*faults, sep="\n")
 assert not faults, f"{len(faults)} touches went wrong, and {moved} moved the page"

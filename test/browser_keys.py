@@ -3,12 +3,10 @@
 
 It's a script because a page test can't see whether a key's default was prevented.
 """
-import os
 import sys
 
 sys.dont_write_bytecode = True
-from chromium import open_site
-from listening import wait_for
+from page import CAN_UNDO, open_page, wait_for
 
 # Presses each arrow on all that can have the focus, and names the controls that kept one. Stet's
 # menu opens on Up or Down whatever else is held, before any handler of the page's is run.
@@ -22,10 +20,8 @@ window.takers = held => [...document.querySelectorAll('[tabindex], button, input
   }))
   .map(control => control.ariaLabel ?? control.textContent);
 """
-CAN_UNDO = "!document.querySelector('[aria-label=Undo]').matches(':disabled, [aria-disabled=true]')"
 
-with open_site(os.environ["SITE"], TAKERS) as tab:
-    wait_for(tab, "!!document.querySelector('.beat')")
+with open_page(TAKERS) as tab:
     for held in ["altKey", "ctrlKey", "metaKey"]:
         for shift in ["false", "true"]:
             takers = tab.run(f"takers({{ {held}: true, shiftKey: {shift} }})")

@@ -3,12 +3,10 @@
 
 It's a script because a page test can't read a computed style.
 """
-import os
 import sys
 
 sys.dont_write_bytecode = True
-from chromium import open_site
-from listening import child, open_song
+from page import child, open_page, open_song
 
 # The opacity and the thickness of each dashed mark.
 DASHES = """
@@ -17,7 +15,7 @@ window.dashes = (selector, width) => [...document.querySelectorAll(selector)]
   .map(mark => [opacity(mark), parseFloat(getComputedStyle(mark)[width])]);
 """
 
-with open_site(os.environ["SITE"], DASHES) as tab:
+with open_page(DASHES) as tab:
     open_song(tab, {"words": "la", "tune": ["g"] * 16, "beats": 8,
                     "children": [child([60] * 8, False)] * 4})
     for selector, width in [(".grid .offered", "borderTopWidth"), (".offered polyline", "strokeWidth")]:

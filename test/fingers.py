@@ -21,8 +21,7 @@ def expect_first_song(phone):
 def open_just_gran(phone):
     """Gives a function for the middle of a beat's cell. Rows count from the top, and from 0."""
     phone.first_visit()
-    phone.click("Scenes")
-    phone.click("Just Gran")
+    phone.open_scene("Just Gran")
     box = phone.bring_to_middle(".grid")
     return lambda beat, row: (box["x"] + box["width"] * (beat - 0.5) / 16,
                               box["y"] + box["height"] * (row + 0.5) / 15)
@@ -43,7 +42,7 @@ def a_tap_and_a_stroke_are_a_step_each(phone):
     phone.touch([cell(3, 2)])
     phone.swipe(cell(5, 9), cell(8, 9))
     assert phone.song()["speeds"] == [60, 60, 90, 60] + [30] * 4 + [60] * 8, phone.song()
-    phone.click("Undo")
+    phone.click_button("Undo")
     assert phone.song()["speeds"] == [60, 60, 90] + [60] * 13, phone.song()
 
 
@@ -61,7 +60,7 @@ def a_tap_may_slip_and_a_stroke_may_turn(phone):
 
 def a_scroll_leaves_the_walkway_where_it_was(phone):
     phone.first_visit()
-    phone.click("Go to beat 12")
+    phone.click_button("Go to beat 12")
     phone.bring_to_middle(".grid")
     phone.swipe((120, 500), (190, 300))
     assert phone.run("all('.clock')[0].textContent") == "Round 1 · Beat 12 of 16"

@@ -4,14 +4,13 @@
 The script holds the clock (held_clock.js), so nothing here depends on how fast the machine is.
 """
 import json
-import os
 import sys
 
 sys.dont_write_bytecode = True
-from chromium import open_site
-from holding import (HELD_CLOCK, WAVEFORM, catch_up, open_with_tape, press, record_with, set_field,
-                     shown_beats, shown_by_itself)
-from listening import EAR, child, click, expect_pitch, open_song, wait_for
+from holding import (HELD_CLOCK, WAVEFORM, catch_up, open_with_tape, record_with, shown_beats,
+                     shown_by_itself)
+from listening import EAR, expect_pitch
+from page import child, click, click_button, open_page, open_song, press_key, set_field, wait_for
 
 # Each tile has its own chime, so a pitch tells both where Mia is and how fast she's going. She
 # covers five tiles in a round of eight beats, and so starts each round somewhere else.
@@ -43,7 +42,7 @@ def expect(tab, round_and_beat, syllable, speed, what):
 
 def expect_in_time(tab, what):
     """The picture must keep up with the sound by itself, and not be pulled along the belt to it."""
-    click(tab, "[aria-label='Go to beat 2']")
+    click_button(tab, "Go to beat 2")
     catch_up(tab)
     by_itself = shown_by_itself(tab, "pass(0.5)")
     for _ in range(3):
@@ -53,10 +52,10 @@ def expect_in_time(tab, what):
     print(f"{what}: in time")
 
 
-with open_site(os.environ["SITE"], EAR + HELD_CLOCK) as tab:
+with open_page(EAR + HELD_CLOCK) as tab:
     open_with_tape(tab, SONG)
 
-    click(tab, "[aria-label='Go to beat 2']")
+    click_button(tab, "Go to beat 2")
     click(tab, ".play")
     wait_for(tab, "!!window.ear")
     play(tab, 0.3)
@@ -71,15 +70,15 @@ with open_site(os.environ["SITE"], EAR + HELD_CLOCK) as tab:
     play(tab, 4.1, is_hidden=True)
     expect(tab, (2, 1), "la", 1, "in the next round, after the tab was hidden")
 
-    click(tab, "[aria-label='Go to beat 7']")
+    click_button(tab, "Go to beat 7")
     play(tab, 0.4)
     expect(tab, (2, 7), "do", 1, "after going on to a later beat")
 
-    press(tab, "Beat 2", "ArrowDown")
+    press_key(tab, "Beat 2", "ArrowDown")
     play(tab, 0.3)
     expect(tab, (1, 2), "ray", 100 / 60, "after slowing a beat that was played")
 
-    press(tab, "Beat 3", "ArrowUp")
+    press_key(tab, "Beat 3", "ArrowUp")
     play(tab, 1)
     expect(tab, (1, 3), "me", 0.5, "after changing a beat that was still to come")
 
@@ -105,10 +104,10 @@ with open_site(os.environ["SITE"], EAR + HELD_CLOCK) as tab:
 
     # With wireless headphones, the sound has begun beat 4 while the picture is still on beat 3.
     tab.run("latency = 0.7")
-    click(tab, "[aria-label='Back to the start']")
+    click_button(tab, "Back to the start")
     play(tab, 3.4, is_hidden=True)
     wait_for(tab, f"{text_of('.clock')} == 'Round 1 · Beat 3 of 8'")
-    press(tab, "Beat 4", "ArrowDown")
+    press_key(tab, "Beat 4", "ArrowDown")
     catch_up(tab)
     tab.run("latency = 0")
     play(tab, 0.4)
@@ -116,7 +115,7 @@ with open_site(os.environ["SITE"], EAR + HELD_CLOCK) as tab:
 
     # The picture waits at a cue until its sound is heard, and doesn't go back before it.
     tab.run("latency = 0.7")
-    click(tab, "[aria-label='Go to beat 6']")
+    click_button(tab, "Go to beat 6")
     catch_up(tab)
     play(tab, 0.3, is_hidden=True)
     catch_up(tab)
@@ -135,14 +134,14 @@ with open_site(os.environ["SITE"], EAR + HELD_CLOCK) as tab:
     play(tab, 1.2)
     expect_pitch(tab, 0, "with Mia off the belt")
     click(tab, ".phrase [role=switch]")
-    click(tab, "[aria-label='Go to beat 5']")
+    click_button(tab, "Go to beat 5")
     play(tab, 0.4)
     expect(tab, (1, 5), "so", 1, "with Gran singing")
 
     # However late a new tape is, the picture keeps time with the one that's sounding.
     for what, change in [
         ("a faster tempo", lambda: set_field(tab, "[type=range]", 140)),
-        ("Undo", lambda: click(tab, "[aria-label='Undo']")),
+        ("Undo", lambda: click_button(tab, "Undo")),
         ("another song", lambda: open_song(tab, {**SONG, "words": "go", "tempo": 120})),
     ]:
         tab.run(f"toWorkers.hold(); window.oldWaveform = {WAVEFORM}")
@@ -156,7 +155,7 @@ with open_site(os.environ["SITE"], EAR + HELD_CLOCK) as tab:
     open_with_tape(tab, SONG)
     for state in ["suspended", "interrupted"]:
         for comes_back_by_itself in [False, True]:
-            click(tab, "[aria-label='Back to the start']")
+            click_button(tab, "Back to the start")
             play(tab, 0.3)
             expect(tab, (1, 1), "do", 1, f"before the sound is {state}")
             tab.run(f"deviceState = '{state}'")

@@ -3,20 +3,13 @@
 
 It's a script because a page test can't force colors.
 """
-import os
 import sys
 
 sys.dont_write_bytecode = True
-from chromium import open_site
-from listening import click, wait_for
+from page import box_of, click, click_button, open_page, set_field, set_screen, wait_for
 
 # A shade is how far a pixel's lightness is from the page's own, from 0 to 1.
 PROBES = """
-window.all = selector => [...document.querySelectorAll(selector)];
-window.pick = (selector, value) => {
-  all(selector)[0].value = value;
-  all(selector)[0].dispatchEvent(new Event('change', { bubbles: true }));
-};
 window.shades_in = async png => {
   const picture = await createImageBitmap(new Blob([Uint8Array.from(atob(png), it => it.charCodeAt())]));
   const pen = new OffscreenCanvas(picture.width, picture.height).getContext('2d');
@@ -53,10 +46,6 @@ def set_theme(tab, theme):
         {"name": "prefers-reduced-motion", "value": "reduce"}])
 
 
-def box_of(tab, selector):
-    return tab.run(f"all({selector!r})[0].getBoundingClientRect().toJSON()")
-
-
 def shades(tab, x, y, width, height):
     clip = {"x": round(x), "y": round(y), "width": round(width), "height": round(height), "scale": 1}
     return tab.run(f"shades_in('{tab.call('Page.captureScreenshot', clip=clip)['data']}')")
@@ -91,7 +80,7 @@ def the_routine_the_offer_and_the_beat_show(tab, theme):
     wait_for(tab, "all('.play')[0].textContent.includes('Play')")
     cursor = box_of(tab, ".grid .cursor")
     assert share_inked(tab, cursor["x"], cursor["y"], cursor["width"], cursor["height"]) > 0.9, theme
-    click(tab, "[aria-label='Back to the start']")
+    click_button(tab, "Back to the start")
 
 
 def ink_of(tab, mark):
@@ -114,15 +103,13 @@ def no_mark_fades_away(tab):
     assert len(marks) > 10 and not faded, faded
 
 
-with open_site(os.environ["SITE"], PROBES) as tab:
-    tab.call("Emulation.setDeviceMetricsOverride", width=1440, height=1000, deviceScaleFactor=1,
-             mobile=False)
-    wait_for(tab, "!!document.querySelector('.beat')")
-    tab.run("pick('.settings select', 90)")
-    click(tab, "[aria-label='Go to beat 6']")
-    tab.run("pick('.choices select', 30)")
+with open_page(PROBES) as tab:
+    set_screen(tab, 1440, 1000, is_mobile=False)
+    set_field(tab, ".settings select", 90)
+    click_button(tab, "Go to beat 6")
+    set_field(tab, ".choices select", 30)
     no_mark_fades_away(tab)
-    click(tab, "[aria-label='Back to the start']")
+    click_button(tab, "Back to the start")
     for theme in ["light", "dark"]:
         set_theme(tab, theme)
         the_routine_the_offer_and_the_beat_show(tab, theme)

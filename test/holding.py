@@ -1,7 +1,7 @@
 """What the scripts that hold the page's clock (held_clock.js) share."""
 import pathlib
 
-from listening import open_song, wait_for
+from page import open_song, set_field, wait_for
 
 HELD_CLOCK = pathlib.Path(__file__).with_name("held_clock.js").read_text()
 WAVEFORM = "document.querySelector('.waveform').getAttribute('d')"
@@ -10,17 +10,6 @@ WAVEFORM = "document.querySelector('.waveform').getAttribute('d')"
 def catch_up(tab):
     """Waits until the audio thread has had all that a playing page has to tell it."""
     wait_for(tab, f"answered >= {tab.run('asked') + 2}")
-
-
-def press(tab, label, key):
-    tab.run(f"""document.querySelector('[aria-label="{label}"]')
-      .dispatchEvent(new KeyboardEvent('keydown', {{ key: '{key}', bubbles: true }}))""")
-
-
-def set_field(tab, selector, value):
-    tab.run(f"""window.field = document.querySelector('{selector}');
-      field.value = '{value}';
-      field.dispatchEvent(new Event('input', {{ bubbles: true }}))""")
 
 
 def record_with(tab, selector, value):

@@ -1,7 +1,4 @@
 """What the scripts that listen to the built page share."""
-import base64
-import json
-import time
 
 # This puts an analyser on whatever the page connects to the speakers.
 EAR = """
@@ -20,30 +17,7 @@ window.pitch = () => {
 """
 
 
-def child(speeds, is_on_belt):
-    wish = {"harmony": 90, "start": 0, "meeting": 3, "may_reverse": True}
-    return {"routine": {"speeds": speeds}, "limit": 120, "wish": wish, "is_on_belt": is_on_belt}
-
-
-def wait_for(tab, condition):
-    deadline = time.time() + 15
-    while not tab.run(condition):
-        assert time.time() < deadline, f"gave up waiting for {condition}"
-        time.sleep(0.01)
-
-
 def expect_pitch(tab, hertz, what):
     heard = tab.run("pitch()")
     assert abs(heard - hertz) < 10, f"{what}: heard {heard} Hz, and not {hertz}"
     print(f"{what}: {heard:.0f} Hz")
-
-
-def click(tab, selector):
-    tab.run(f"document.querySelector({json.dumps(selector)}).click()")
-
-
-def open_song(tab, song):
-    wait_for(tab, "!!document.querySelector('.play')")
-    code = base64.urlsafe_b64encode(json.dumps(song).encode()).decode().rstrip("=")
-    tab.run(f"location.hash = 'song={code}'")
-    wait_for(tab, f"document.querySelector('.words').value == {json.dumps(song['words'])}")

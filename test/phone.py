@@ -1,24 +1,10 @@
 """What the scripts that touch the built page share: an emulated phone, of 390 by 800."""
 import contextlib
-import os
 
-from chromium import open_site
-from listening import wait_for
+from page import (CAN_REDO, CAN_UNDO, box_of, click_button, open_page, set_screen, speeds,
+                  wait_for_page)
 
-PROBES = """
-const all = selector => [...document.querySelectorAll(selector)];
-const can = label => !all(`[aria-label=${label}]`)[0].matches(':disabled, [aria-disabled=true]');
-window.song = () => ({
-  speeds: all('.beat').map(beat => +beat.ariaValueNow),
-  tune: all('.tune [role=slider]').map(note => note.ariaValueText),
-  plans: all('.plan b').map(plan => plan.textContent),
-  can_undo: can('Undo'),
-  can_redo: can('Redo'),
-  saved: Object.entries(localStorage).sort(),
-  link: location.hash,
-});
-window.frames_pass = async count => { while (count--) await new Promise(requestAnimationFrame); };
-"""
+FRAMES = "window.frames_pass = async count => { while (count--) await new Promise(requestAnimationFrame); };"
 
 
 def line(start, end, moves):
@@ -33,20 +19,32 @@ class Phone:
 
     def first_visit(self):
         self.tab.call("Page.navigate", url=self.run("localStorage.clear(); location.origin"))
-        wait_for(self.tab, "!!document.querySelector('.beat')")
+        wait_for_page(self.tab)
 
-    def click(self, label):
-        self.run(f"""all('button, [role=menuitem]')
-          .find(it => (it.ariaLabel ?? it.textContent.trim()) == {label!r}).click(); frames_pass(2)""")
+    def click_button(self, label):
+        click_button(self.tab, label)
+        self.run("frames_pass(2)")
+
+    def open_scene(self, title):
+        self.click_button("Scenes")
+        self.click_button(title)
 
     def bring_to_middle(self, selector):
         """Also zooms out, and gives the element's box."""
         self.tab.call("Emulation.setPageScaleFactor", pageScaleFactor=1)
         self.run(f"all({selector!r})[0].scrollIntoView({{ block: 'center' }}); frames_pass(2)")
-        return self.run(f"all({selector!r})[0].getBoundingClientRect().toJSON()")
+        return box_of(self.tab, selector)
 
     def song(self):
-        return self.run("song()")
+        return {
+            "speeds": speeds(self.tab),
+            "tune": self.run("all('.tune [role=slider]').map(note => note.ariaValueText)"),
+            "plans": self.run("all('.plan b').map(plan => plan.textContent)"),
+            "can_undo": self.run(CAN_UNDO),
+            "can_redo": self.run(CAN_REDO),
+            "saved": self.run("Object.entries(localStorage).sort()"),
+            "link": self.run("location.hash"),
+        }
 
     def view(self):
         return self.run("({ top: visualViewport.pageTop, zoom: visualViewport.scale })")
@@ -76,9 +74,7 @@ class Phone:
 
 @contextlib.contextmanager
 def open_phone():
-    with open_site(os.environ["SITE"], PROBES) as tab:
-        tab.call("Emulation.setDeviceMetricsOverride", width=390, height=800, deviceScaleFactor=1,
-                 mobile=True)
+    with open_page(FRAMES) as tab:
+        set_screen(tab, 390, 800, is_mobile=True)
         tab.call("Emulation.setTouchEmulationEnabled", enabled=True, maxTouchPoints=5)
-        wait_for(tab, "!!document.querySelector('.beat')")
         yield Phone(tab)

@@ -3,12 +3,10 @@
 
 It's a script because a page test can't measure letters.
 """
-import os
 import sys
 
 sys.dont_write_bytecode = True
-from chromium import open_site
-from listening import child, open_song
+from page import child, count, open_page, open_song, set_screen
 
 # The syllables that are too small, or that spill out of their note, or whose note leaves its column.
 UNREADABLE = """
@@ -39,16 +37,15 @@ window.stranded = () => [...document.querySelectorAll('.note')].filter(note => {
 """
 WORDS = ["strengths", "a", "through", "there", "we", "please", "scratched", "walk"] * 2
 
-with open_site(os.environ["SITE"], UNREADABLE) as tab:
+with open_page(UNREADABLE) as tab:
     for beats in [16, 12, 8]:
         for turn, note in enumerate(["low_d", "low_e", "a", "d", "e"]):
             words = " ".join((WORDS[turn:] + WORDS)[:beats])
             open_song(tab, {"words": words, "tune": [note] * 16, "beats": 8,
                             "children": [child([60] * 8, False)] * 4})
             for width in [390, 375, 360, 320, 600, 800, 1130, 1366]:
-                tab.call("Emulation.setDeviceMetricsOverride", width=width, height=800,
-                         deviceScaleFactor=1, mobile=True)
-                assert tab.run("document.querySelectorAll('.note').length") == beats
+                set_screen(tab, width, 800, is_mobile=True)
+                assert count(tab, ".note") == beats
                 bad = tab.run("unreadable()")
                 assert not bad, f"{beats} beats on {note}, {width} wide: can't read {bad}"
                 bad = tab.run("stranded()")
@@ -58,7 +55,6 @@ with open_site(os.environ["SITE"], UNREADABLE) as tab:
     open_song(tab, {"words": words, "tune": ["a"] * 16, "beats": 8,
                     "children": [child([60] * 8, False)] * 4})
     for width in range(320, 1400, 5):
-        tab.call("Emulation.setDeviceMetricsOverride", width=width, height=800,
-                 deviceScaleFactor=1, mobile=True)
+        set_screen(tab, width, 800, is_mobile=True)
         bad = tab.run("stranded()")
         assert not bad, f"{width} wide: a letter is alone in {bad}"

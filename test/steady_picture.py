@@ -3,14 +3,11 @@
 
 The script holds the clock (held_clock.js), so nothing here depends on how fast the machine is.
 """
-import os
 import sys
 
 sys.dont_write_bytecode = True
-from chromium import open_site
-from holding import (HELD_CLOCK, catch_up, open_with_tape, press, record_with, shown_beats,
-                     shown_by_itself)
-from listening import child, click, wait_for
+from holding import HELD_CLOCK, catch_up, open_with_tape, record_with, shown_beats, shown_by_itself
+from page import child, click, click_button, open_page, press_key, wait_for
 
 SONG = {"words": "la " * 8, "tune": ["a"] * 16, "timbre": "chime", "tempo": 120, "beats": 8,
         "children": [child([60] * 8, True)] * 4}
@@ -43,12 +40,12 @@ def expect_wait(tab, cue, delay, what, tempo=120):
     print(f"{what}: waited {delay} s")
 
 
-with open_site(os.environ["SITE"], HURRY + HELD_CLOCK) as tab:
+with open_page(HURRY + HELD_CLOCK) as tab:
     open_with_tape(tab, SONG)
     tab.run("latency = 0.3")
     click(tab, ".play")
     expect_wait(tab, 0, 0.3, "Play on slow headphones")
-    click(tab, "[aria-label='Go to beat 5']")
+    click_button(tab, "Go to beat 5")
     expect_wait(tab, 4, 0.3, "going to a beat on slow headphones")
 
     # The same goes for every way to give a cue, whatever the tempo and the delay.
@@ -56,13 +53,13 @@ with open_site(os.environ["SITE"], HURRY + HELD_CLOCK) as tab:
         record_with(tab, "[type=range]", tempo)
         for delay in [0, 0.1, 0.6, 1.5]:
             tab.run(f"latency = {delay}")
-            click(tab, "[aria-label='Back to the start']")
+            click_button(tab, "Back to the start")
             expect_wait(tab, 0, delay, "back to the start", tempo)
-            click(tab, "[aria-label='Go to beat 4']")
+            click_button(tab, "Go to beat 4")
             expect_wait(tab, 3, delay, "going to a beat", tempo)
-            press(tab, "Beat 3", "ArrowUp")
+            press_key(tab, "Beat 3", "ArrowUp")
             expect_wait(tab, 2, delay, "changing a beat that was played", tempo)
-            click(tab, "[aria-label='Undo']")
+            click_button(tab, "Undo")
             expect_wait(tab, 2, delay, "Undo", tempo)
             click(tab, ".play")
             paused_at = shown_beats(tab)
@@ -70,7 +67,7 @@ with open_site(os.environ["SITE"], HURRY + HELD_CLOCK) as tab:
             expect_wait(tab, paused_at, delay, "after a pause", tempo)
 
     # A delay may change with no cue, as when headphones are put on.
-    click(tab, "[aria-label='Back to the start']")
+    click_button(tab, "Back to the start")
     for turn, delay in enumerate([0, 0.1, 0.7, 0.2], start=1):
         before = shown_beats(tab)
         tab.run(f"latency = {delay}")
@@ -86,7 +83,7 @@ for what, fault in [
     ("never answers", "toAudio.hold()"),
     ("has a stopped clock", ""),
 ]:
-    with open_site(os.environ["SITE"], HURRY + HELD_CLOCK) as tab:
+    with open_page(HURRY + HELD_CLOCK) as tab:
         open_with_tape(tab, SONG)
         tab.run(f"latency = 0.3; {fault}")
         click(tab, ".play")
