@@ -37,6 +37,12 @@ def wait_for_page(tab):
     wait_for(tab, "!!document.querySelector('.beat')")
 
 
+def reload(tab):
+    tab.run("window.is_old_page = true")
+    tab.call("Page.reload")
+    wait_for(tab, "!window.is_old_page && !!document.querySelector('.beat')")
+
+
 def child(speeds, is_on_belt):
     """One of the four children of a song for `open_song`."""
     wish = {"harmony": 90, "start": 0, "meeting": 3, "may_reverse": True}

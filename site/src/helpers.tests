@@ -31,6 +31,11 @@ pub fn draw(tab: BrowserTab, grid: Str, size: (Int, Int), from: (Int, Int), to: 
   tab.pointer_up()
 }
 
+// Clicks one cell of a routine of 16 beats. Beats count from 1, and rows from 0 at the top.
+pub fn draw_on(tab: BrowserTab, beat: Int, row: Int) {
+  draw(tab, css(".grid"), (16, 15), (beat - 1, row), (beat - 1, row))
+}
+
 pub fn choose(tab: BrowserTab, name: Str) { tab.click(css("[role=tab] .{name.lower_ascii()}")) }
 
 // The routine on the grid, as runs of a speed, such as "90×8 0×4".

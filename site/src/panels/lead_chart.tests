@@ -1,5 +1,7 @@
 import test_tabs { BrowserTab, css, open_tab, role, wait }
-import ../helpers { UnopenedSpeakers, choose, open_with_two_plans, style_of }
+import ../helpers {
+  UnopenedSpeakers, choose, draw_on, listed_plans, open_just_gran, open_with_two_plans, style_of,
+}
 import ../state/speakers { Speakers }
 
 with test_tabs, Speakers = UnopenedSpeakers {}
@@ -101,4 +103,12 @@ test "a child who gets back with no plan still has a mark" {
   tab.press_in("Beat 1", "down")
   for _ in 0..2 { tab.press_in("Beat 2", "up") }
   expect marks(tab) == ["12.5%"]
+}
+
+test "a child who gets back just as the round ends has a mark at the chart's right edge" {
+  tab = open_just_gran()
+  draw_on(tab, 15, 0)
+  draw_on(tab, 16, 10)
+  expect tab.texts(css(".ending")) == ["Mia reaches Gran just as this round ends."]
+  expect marks(tab) == ["100%"] and listed_plans(tab) == [] and tab.count(css(".misfit")) == 0
 }

@@ -48,6 +48,15 @@ test "a stroke across the grid sets every note that it crosses" {
   expect tab.is_disabled("Undo")
 }
 
+test "a stroke leaves alone the notes under the rests that it crosses" {
+  tab = open_tab("/")
+  tab.type(field, "la, la")
+  draw(tab, css(".tune"), (8, 7), (0, 0), (7, 0))
+  tab.type(field, "la la la la")
+  notes = [1, 2, 3, 4].map(note => tab.attribute("Note {note}, la", "aria-valuetext") else "")
+  expect notes == ["high E", "G", "high E", "B"]
+}
+
 test "a higher note is drawn higher" {
   tab = open_tab("/")
   rows = ["the", "mo", "walk"].map(it => style_of(tab, css(".note", text: it), "grid-row"))

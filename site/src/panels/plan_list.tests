@@ -1,6 +1,6 @@
 import test_tabs { BrowserTab, css, open_tab }
 import ../helpers {
-  UnopenedSpeakers, both_routine, choose, copied_link, draw, fifth, give, listed_plans, octave,
+  UnopenedSpeakers, both_routine, choose, copied_link, draw_on, fifth, give, listed_plans, octave,
   open_just_gran, open_scene, open_with_two_plans, speeds,
 }
 import ../state/speakers { Speakers }
@@ -12,10 +12,6 @@ fn has_both(tab: BrowserTab) -> Bool {
 }
 
 fn signs(tab: BrowserTab) -> List<Text> { tab.texts(css(".kid.mia .misfit")) }
-
-fn draw_on(tab: BrowserTab, beat: Int, row: Int) {
-  draw(tab, css(".grid"), (16, 15), (beat - 1, row), (beat - 1, row))
-}
 
 fn draw_ride(tab: BrowserTab, beat: Int) { draw_on(tab, beat, 10) }
 

@@ -69,6 +69,17 @@ test "a meeting that's too soon is refused, and the first that works is offered"
   expect speeds(tab) == "30×1 75×2 60×13"
 }
 
+test "a refusal with no later meeting to suggest gives advice, and has no button" {
+  tab = open_just_gran()
+  fill_in(tab, "a fifth up", 15, 16)
+  tab.type("Way back", "may run backward")
+  expect tab.texts(css(".answer p")) == [
+    "Mia can't sing that and reach Gran by beat 16 without going over 2×.",
+    "Try a harmony nearer the tune, an earlier start or a longer round.",
+  ]
+  expect tab.count(css(".planner button")) == 0
+}
+
 test "the start and the meeting stay in order, and inside the round" {
   tab = open_tab("/")
   tab.type("From beat", "15")

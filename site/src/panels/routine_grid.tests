@@ -1,6 +1,6 @@
 import test_tabs { BrowserTab, css, open_blank_tab, open_tab, wait }
 import ../helpers {
-  UnopenedSpeakers, choose, draw, middle_of, open_with_two_plans, speeds, style_of,
+  UnopenedSpeakers, choose, draw, middle_of, open_scene, open_with_two_plans, speeds, style_of,
 }
 import ../state/speakers { Speakers }
 
@@ -56,28 +56,38 @@ test "changing a beat that has been played goes back to it, so nobody jumps" {
   expect tab.texts(css(".clock")) == ["Round 1 · Beat 3 of 16"]
 }
 
-test "a finger draws by a tap, but not by a touch that's taken for a scroll" {
+fn open_on_touch_screen() -> BrowserTab {
   tab = open_blank_tab()
   tab.add_touch_screen()
   tab.visit("/")
-  (x, y) = middle_of(tab, css(".grid"), size, (0, 12))
+  tab
+}
+
+fn put_finger_on(tab: BrowserTab, cell: (Int, Int)) {
+  (x, y) = middle_of(tab, css(".grid"), size, cell)
   tab.finger_down(css(".grid"), x, y)
+}
+
+fn move_finger_to(tab: BrowserTab, cell: (Int, Int)) {
+  (x, y) = middle_of(tab, css(".grid"), size, cell)
+  tab.finger_move(css(".grid"), x, y)
+}
+
+test "a finger draws by a tap, but not by a touch that's taken for a scroll" {
+  tab = open_on_touch_screen()
+  put_finger_on(tab, (0, 12))
   tab.cancel_touch()
   expect speeds(tab) == "90×8 0×4 60×4"
-  tab.finger_down(css(".grid"), x, y)
+  put_finger_on(tab, (0, 12))
   tab.finger_up()
   expect speeds(tab) == "-60×1 90×7 0×4 60×4"
 }
 
 // A finger has drawn ½× on beats 2 to 5, and is still down.
 fn open_in_mid_stroke() -> BrowserTab {
-  tab = open_blank_tab()
-  tab.add_touch_screen()
-  tab.visit("/")
-  (from, to) =
-    (middle_of(tab, css(".grid"), size, (1, 9)), middle_of(tab, css(".grid"), size, (4, 9)))
-  tab.finger_down(css(".grid"), from.0, from.1)
-  tab.finger_move(css(".grid"), to.0, to.1)
+  tab = open_on_touch_screen()
+  put_finger_on(tab, (1, 9))
+  move_finger_to(tab, (4, 9))
   tab
 }
 
@@ -103,8 +113,7 @@ test "a second finger takes a stroke back, on the grid or off it, and the next f
   tab.finger_up()
   tab.finger_up(finger: 2)
   expect speeds(tab) == "90×8 0×4 60×4" and tab.is_disabled("Undo")
-  (x, y) = middle_of(tab, css(".grid"), size, (0, 12))
-  tab.finger_down(css(".grid"), x, y)
+  put_finger_on(tab, (0, 12))
   tab.finger_up()
   expect speeds(tab) == "-60×1 90×7 0×4 60×4"
 }
@@ -115,6 +124,21 @@ test "a key that's pressed during a finger's stroke doesn't save the stroke" {
   tab.cancel_touch()
   tab.reload()
   expect speeds(tab) == "90×8 0×4 60×3 72×1"
+}
+
+test "Undo during a finger's stroke takes back the stroke, and undoes the change before it" {
+  tab = open_on_touch_screen()
+  open_scene(tab, "Just Gran")
+  put_finger_on(tab, (2, 2))
+  tab.finger_up()
+  put_finger_on(tab, (4, 9))
+  move_finger_to(tab, (7, 9))
+  expect speeds(tab) == "60×2 90×1 60×1 30×4 60×8"
+  tab.press("ctrl+z")
+  tab.finger_up()
+  expect speeds(tab) == "60×16"
+  tab.click("Redo")
+  expect speeds(tab) == "60×2 90×1 60×13" and tab.is_disabled("Redo")
 }
 
 test "every routine fills a round of any length" {

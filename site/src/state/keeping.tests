@@ -313,6 +313,15 @@ test "a surprise whose link was copied is like any song: it's set aside as it wa
   expect songs_in_menu(tab) == ["1. Mine"]
 }
 
+test "a surprise from before a reload is kept like any song" {
+  tab = open_tab("/")
+  tab.click("Surprise me")
+  first = saved_song(tab)
+  tab.reload()
+  surprise_twice(tab)
+  expect songs_in_menu(tab).size == 1 and shelved_songs(tab) == [first]
+}
+
 test "a surprise that's only heard is dropped, however long it's heard for" {
   tab = open_tab("/")
   tab.click("Surprise me")
