@@ -38,9 +38,11 @@ def wait_for_page(tab):
 
 
 def reload(tab):
-    tab.run("window.is_old_page = true")
-    tab.call("Page.reload")
-    wait_for(tab, "!window.is_old_page && !!document.querySelector('.beat')")
+    """Leaves and comes back, since Page.reload answers while the old page is still there."""
+    address = tab.run("location.href")
+    tab.call("Page.navigate", url="about:blank")
+    tab.call("Page.navigate", url=address)
+    wait_for_page(tab)
 
 
 def child(speeds, is_on_belt):
