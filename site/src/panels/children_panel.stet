@@ -30,7 +30,7 @@ pub view ChildrenPanel() {
       aria-label="Children"
       items={Kid.all}
       selected={studio.kid}
-      on.select={studio.choose(value)}
+      on.select={studio.act(:choose(value))}
     >
       view label(kid) {
         <span class="kid {kid.name}">

@@ -1,6 +1,7 @@
 // Where the phrase is written, and given its tune.
 import ../rules/song { Words }
-import ../state/studio { Gesture }
+import ../state/strokes
+import ../state/studio
 import ../state/walkers
 import ../voice/phrase { Phrase, max_tiles }
 import ../voice/recording { Note, Timbre }
@@ -17,10 +18,10 @@ fn write(text: Str) {
 }
 
 // A rest has no note to show, so its column is left alone.
-fn set_note(cell: Cell, gesture: Gesture = :sketching) {
+fn set_note(cell: Cell, is_draft: Bool = false) {
   note = notes_from_top.get(cell.row) else return
   if @tiles.get(cell.column) is not some(:sung(_, _)) { return }
-  studio.change(it => it.tune[cell.column] = note, during: gesture)
+  strokes.draw(it => it.tune[cell.column] = note, is_draft)
 }
 
 fn advice(printed: Phrase) -> Text {
@@ -81,7 +82,8 @@ pub view PhrasePanel() {
       aria-label="Tune"
       columns={@tiles.size}
       rows={Note.all.size}
-      on.draw={set_note(value.cell, gesture: value.gesture)}
+      on.draw={set_note(value.cell, is_draft: value.is_draft)}
+      on.finish={strokes.end(value)}
     >
       for column, tile in @tiles key column {
         match tile {

@@ -3,7 +3,8 @@ import ../rules/planner { Request }
 import ../rules/plans { covers, fits }
 import ../rules/speed { Gait, Speed, ratio_text, riding, sound_text, verb }
 import ../state/planning
-import ../state/studio { Gesture }
+import ../state/strokes
+import ../state/studio
 import ../state/transport
 import ./sketchpad { Cell, Sketchpad, rows_moved_by }
 
@@ -20,9 +21,10 @@ fn row_of(pace: Speed) -> F64 {
 // How far down the grid a speed is, as a percentage.
 fn depth_of(pace: Speed) -> F64 { (row_of(pace) + 0.5) * 100.0 / F64(Gait.all.size) }
 
-fn set_gait(cell: Cell, gesture: Gesture = :sketching) {
+fn set_gait(cell: Cell, is_draft: Bool = false) {
   gait = Gait.all.get(cell.row) else return
-  studio.change_child(:speed(Size(cell.column), gait.speed), during: gesture)
+  kid = studio.kid
+  strokes.draw(it => it.change(kid, :speed(Size(cell.column), gait.speed)), is_draft)
 }
 
 fn step_to_next_gait(beat: Int, pace: Speed, rows_down: Int) {
@@ -40,7 +42,8 @@ pub view RoutineGrid() {
       aria-label="{studio.kid.title}'s routine"
       columns={@beats}
       rows={Gait.all.size}
-      on.draw={set_gait(value.cell, gesture: value.gesture)}
+      on.draw={set_gait(value.cell, is_draft: value.is_draft)}
+      on.finish={strokes.end(value)}
     >
       <div class="rows">
         for gait in Gait.all {

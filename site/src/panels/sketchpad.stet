@@ -1,6 +1,7 @@
 // A grid in which each column has one value, and a line is drawn across them with the pointer.
+// It only reports marks and endings. state/strokes.stet says what they do to the song.
 import browser
-import ../state/studio { Gesture }
+import ../state/strokes { Ending }
 
 // How many pixels a finger can slip, either way, and still be tapping. A beat is never narrower on
 // a phone of the usual size, so a stroke from one beat to the next is a stroke.
@@ -9,10 +10,19 @@ const slip = 12.0
 // Rows are counted from the top.
 pub data Cell { column: Int, row: Int }
 
-pub data Mark { cell: Cell, gesture: Gesture }
+pub data Mark { cell: Cell, is_draft: Bool }
 
-// `landing` is where a finger came down in the window, until it has set off.
-data Stroke { pointer: Int, gesture: Gesture, landing: (F64, F64)?, last: Cell, has_drawn: Bool }
+// A mouse or a pen is drawing from the first. A finger usually is scrolling, so it goes through the
+// stages in order, and is a tap if it lifts before the last.
+type Stage =
+  // It came down at this place in the window, and has only slipped since.
+  | landed(x: F64, y: F64)
+  // It has gone sideways, but is still in the column where it landed.
+  | set_off
+  | drawing
+
+// `last` is the cell that it last drew on, or else the one where it landed.
+data Stroke { pointer: Int, is_draft: Bool, stage: Stage, last: Cell }
 
 type Course = sideways | upright
 
@@ -42,7 +52,14 @@ pub fn rows_moved_by(press: KeyEvent) -> Int? {
   }
 }
 
-pub view Sketchpad(columns: Int, rows: Int, on.draw: Mark, children: view(), ...div) {
+pub view Sketchpad(
+  columns: Int,
+  rows: Int,
+  on.draw: Mark,
+  on.finish: Ending,
+  children: view(),
+  ...div,
+) {
   var stroke: Stroke? = none
 
   fn cell_at(event: PointerEvent) -> Cell {
@@ -52,67 +69,58 @@ pub view Sketchpad(columns: Int, rows: Int, on.draw: Mark, children: view(), ...
     }
   }
 
-  fn draw(held: Stroke, cell: Cell) { on.draw(Mark { cell, gesture: held.gesture }) }
+  fn draw(held: Stroke, cell: Cell) { on.draw(Mark { cell, is_draft: held.is_draft }) }
 
-  // The browser may take a finger or a pen to scroll with, so what those draw is only a draft. A
-  // finger usually is scrolling, so it draws nothing until it has gone sideways or lifts.
   fn press(event: PointerEvent) {
     if event.button != 0 { return }
-    abandon()
+    finish(:abandoned)
     held = Stroke {
       pointer: event.id,
-      gesture: if event.touch or event.pen { :drafting } else { :sketching },
-      landing: if event.touch { (event.client_x, event.client_y) } else { none },
+      is_draft: event.touch or event.pen,
+      stage: if event.touch { :landed(event.client_x, event.client_y) } else { :drawing },
       last: cell_at(event),
-      has_drawn: not event.touch,
     }
 
     @stroke = held
-    if held.has_drawn { draw(held, held.last) }
+    if held.stage == :drawing { draw(held, held.last) }
   }
 
   fn drag(event: PointerEvent) {
     held = @stroke else return
     if event.id != held.pointer { return }
-    if held.landing is some((x, y)) {
+    if held.stage is :landed(x, y) {
       match course_of(event.client_x - x, event.client_y - y) else return {
-        :sideways => @stroke = Stroke { ..held, landing: none }
-        :upright => return abandon()
+        :sideways => @stroke = Stroke { ..held, stage: :set_off }
+        :upright => return finish(:abandoned)
       }
     }
 
     cell = cell_at(event)
     if cell == held.last { return }
-    if not held.has_drawn and cell.column == held.last.column { return }
-    @stroke = Stroke { ..held, landing: none, last: cell, has_drawn: true }
+    if held.stage != :drawing and cell.column == held.last.column { return }
+    @stroke = Stroke { ..held, stage: :drawing, last: cell }
     for crossed in cells_between(held.last, cell) { draw(held, crossed) }
   }
 
   fn lift(event: PointerEvent) {
     held = @stroke else return
     if event.id != held.pointer { return }
-    if not held.has_drawn { draw(held, held.last) }
-    studio.keep_draft()
-    finish()
+    if held.stage != :drawing { draw(held, held.last) }
+    finish(:lifted)
   }
 
   // Both of these hear of a finger after `press` does, and so end the stroke that it began.
   fn listen_for_other_touches(pad: HTMLElement) {
     // Two fingers are a pinch, even if one is off the pad.
-    window.on_pointerdown(finger => if not finger.is_primary { abandon() })
+    window.on_pointerdown(finger => if not finger.is_primary { finish(:abandoned) })
 
     // A touch can't be canceled if it's catching a page that's still gliding from a flick.
-    pad.on_touchstart(touch => if not touch.cancelable { abandon() }, passive: false)
+    pad.on_touchstart(touch => if not touch.cancelable { finish(:abandoned) }, passive: false)
   }
 
-  fn abandon() {
-    studio.drop_draft()
-    finish()
-  }
-
-  fn finish() {
+  fn finish(ending: Ending) {
     @stroke = none
-    studio.end_gesture(:sketching)
+    on.finish(ending)
   }
 
   <div
@@ -122,8 +130,8 @@ pub view Sketchpad(columns: Int, rows: Int, on.draw: Mark, children: view(), ...
     on.pointerdown={press(event)}
     on.pointermove={drag(event)}
     on.pointerup={lift(event)}
-    on.pointercancel={abandon()}
-    on.keyup={if @stroke is none { finish() }}
+    on.pointercancel={finish(:abandoned)}
+    on.keyup={if @stroke is none { finish(:key_released) }}
     ...
   >
     children()

@@ -15,7 +15,7 @@ import ./wording { list_text }
 fn surprise_me() {
   var made = studio.piece
   surprise.surprise(edit made, u64(Random.below(1 << 32)))
-  studio.open_surprise(made)
+  studio.act(:surprise(made, made_from: studio.piece))
 }
 
 action download() {
@@ -43,7 +43,7 @@ view EarlierSongs() {
   <div role="group" aria-label="Your earlier songs">
     <p class="heading" aria-hidden="true">"Your earlier songs"</p>
     for at, earlier in reverse keeping.earlier_songs key at {
-      <menus.MenuItem on.click={studio.open(earlier)}>
+      <menus.MenuItem on.click={studio.act(:open(earlier))}>
         <span class="earlier">
           <span class="title">"{at + 1}. {title_of(earlier)}"</span>
           " "
@@ -59,7 +59,7 @@ pub view Toolbar() {
     <menus.Menu>
       view label() { <Icon name={icons.clapperboard}/>"Scenes" }
       for scene in Scene.all {
-        <menus.MenuItem on.click={studio.open(scene.song())}>{scene.title}</menus.MenuItem>
+        <menus.MenuItem on.click={studio.act(:open(scene.song()))}>{scene.title}</menus.MenuItem>
       }
       <EarlierSongs/>
     </menus.Menu>
@@ -69,7 +69,7 @@ pub view Toolbar() {
       aria-label="Undo"
       data-tip="Undo"
       disabled={not studio.history.can_undo()}
-      on.click={studio.undo_change()}
+      on.click={studio.act(:undo)}
     >
       <Icon name={icons.undo_2}/>
     </button>
@@ -78,7 +78,7 @@ pub view Toolbar() {
       aria-label="Redo"
       data-tip="Redo"
       disabled={not studio.history.can_redo()}
-      on.click={studio.redo_change()}
+      on.click={studio.act(:redo)}
     >
       <Icon name={icons.redo_2}/>
     </button>

@@ -50,7 +50,7 @@ fn Walker.syllable(self) -> Text? {
 }
 
 fn choose(person: Person) {
-  if Kid.all.first_where(kid => person_of(kid) == person) is some(kid) { studio.choose(kid) }
+  if Kid.all.first_where(kid => person_of(kid) == person) is some(kid) { studio.act(:choose(kid)) }
 }
 
 pub view People() {

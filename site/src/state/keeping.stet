@@ -63,7 +63,7 @@ task open_link {
   fragment = router.fragment()
   code = fragment.strip_prefix(link_prefix) else return
   if song_in_link(code) is some(shared) {
-    studio.visit(shared)
+    studio.act(:visit(shared))
   } else {
     toasts.show("That link doesn't hold a whole song. It may have been cut short.", kind: :warning)
   }

@@ -18,8 +18,8 @@ pub fn press(event: KeyEvent) {
   if event.key == " " and is_for_a_control(event) { return }
   match @listener.press(event, commands) else return {
     :play => if not event.repeat { performer.play_or_pause() }
-    :undo => studio.undo_change()
-    :redo => studio.redo_change()
+    :undo => studio.act(:undo)
+    :redo => studio.act(:redo)
   }
 }
 

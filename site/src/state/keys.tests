@@ -25,6 +25,17 @@ test "each press of an arrow key is a step to undo and redo" {
   expect speeds(tab) == "120×1 90×7 0×4 60×4"
 }
 
+test "an arrow key that's held down is one step" {
+  tab = open_tab("/")
+  tab.focus("Beat 1")
+  tab.key_down("up")
+  tab.key_repeat("up")
+  tab.key_up("up")
+  expect speeds(tab) == "120×1 90×7 0×4 60×4"
+  tab.click("Undo")
+  expect speeds(tab) == "90×8 0×4 60×4" and tab.is_disabled("Undo")
+}
+
 test "Alt+Left on a beat or a note changes nothing, and Left alone does" {
   tab = open_tab("/")
   tab.press_in(each("Beat 1", "Note 2, mo"), "alt+left")

@@ -1,20 +1,31 @@
 // The song that's being worked on, and its history.
 import extra/undo
-import ../rules/continuity
 import ../rules/song { Change, Kid, Song }
 import ./keeping
+import ./strokes
 import ./transport
 
 // Changes that come in a stream. A whole stream is one step for Undo.
-pub type Gesture = typing | sketching | drafting | sliding
+pub type Gesture = typing | sketching | sliding
 
-pub var piece = keeping.last_song()
+// All that can be done in the studio, apart from drawing a draft.
+pub type Action =
+  | change_to(Song, during: Gesture?)
+  | undo
+  | redo
+  | choose(Kid)
+  // Shows someone else's song. It isn't saved over this person's own unless they change it.
+  | visit(Song)
+  // Moves on to a scene or an earlier song.
+  | open(Song)
+  | surprise(Song, made_from: Song)
+
+// The song that's seen and heard is the settled one, unless a stroke's draft lies over it.
+var settled = keeping.last_song()
+pub live piece = strokes.draft else @settled
+
 pub var history = undo.History<Song>.new(200)
 var gesture: Gesture? = none
-
-// The song from before a draft, which is a stroke that may yet turn out to be a scroll. A draft is
-// seen and heard, but isn't saved or in the history until it's kept. Any other change drops it.
-var under_draft: Song? = none
 
 // Every surprise since the page was loaded, since Undo can bring back any of them.
 var surprises = List<Song>()
@@ -26,42 +37,41 @@ pub live chosen = @piece.child(@kid).with_implied_plan(@belt_steps)
 pub live printed = @piece.printed()
 pub live belt_steps = @piece.belt_steps()
 
-pub fn change(make_change: fn(edit Song), during: Gesture? = none) {
-  if during != :drafting { drop_draft() }
-  var changed = @piece
-  make_change(edit changed)
-  if changed == @piece { return }
-  if during == :drafting {
-    if @under_draft is none { @under_draft = @piece }
-    play(changed)
-    return
+pub fn act(take what: Action) {
+  // Whatever it is, it interrupts a stroke.
+  strokes.take_back_draft()
+  match take what {
+    :change_to(changed, during) => {
+      transport.replay_change(@settled, changed)
+      record_edit(changed, during: during)
+    }
+    :undo => undo_change()
+    :redo => redo_change()
+    :choose(next) => choose(next)
+    :visit(shared) => visit(shared)
+    :open(other) => open(other)
+    :surprise(made, made_from) => open_surprise(made, made_from)
   }
-
-  if during is none or during != @gesture { @history.record(@piece) }
-  @gesture = during
-  keeping.keep(changed, @piece)
-  play(changed)
 }
 
-pub fn change_child(what: Change, during: Gesture? = none) {
+pub fn change(make_change: fn(edit Song), during: Gesture? = none) {
+  var changed = @settled
+  make_change(edit changed)
+  act(:change_to(changed, during))
+}
+
+pub fn change_child(what: Change) {
   who = @kid
-  change(it => it.change(who, what), during: during)
+  change(it => it.change(who, what))
 }
 
-pub fn keep_draft() {
-  before = @under_draft.take() else return
-  if before == @piece { return }
-  @history.record(before)
-  @gesture = none
-  keeping.keep(@piece, before)
-}
-
-pub fn drop_draft() { play(@under_draft.take() else return) }
-
-pub fn choose(next: Kid) {
-  drop_draft()
-  @gesture = none
-  @kid = next
+// Puts an edit in the history, and saves it.
+pub fn record_edit(take changed: Song, during: Gesture? = none) {
+  if changed == @settled { return }
+  if during is none or during != @gesture { @history.record(@settled) }
+  @gesture = during
+  keeping.keep(changed, @settled)
+  @settled = changed
 }
 
 // A field loses the focus just after a stroke begins elsewhere, so each gesture ends only itself.
@@ -69,41 +79,41 @@ pub fn end_gesture(ended: Gesture) {
   if @gesture == ended { @gesture = none }
 }
 
-pub fn undo_change() {
-  drop_draft()
-  var earlier = @piece
+fn choose(next: Kid) {
+  @gesture = none
+  @kid = next
+}
+
+fn undo_change() {
+  var earlier = @settled
   @gesture = none
   if @history.undo(edit earlier) { go_back_to(earlier) }
 }
 
-pub fn redo_change() {
-  drop_draft()
-  var later = @piece
+fn redo_change() {
+  var later = @settled
   @gesture = none
   if @history.redo(edit later) { go_back_to(later) }
 }
 
-// Shows someone else's song. It isn't saved over this person's own unless they change it.
-pub fn visit(take shared: Song) {
-  drop_draft()
-  if shared == @piece { return }
-  @history.record(@piece)
+fn visit(take shared: Song) {
+  if shared == @settled { return }
+  @history.record(@settled)
   @gesture = none
-  @piece = shared
+  @settled = shared
   transport.seek(0.0)
 }
 
-// Moves on to another song, from the top.
-pub fn open(take other: Song) {
+fn open(take other: Song) {
   visit(other)
-  keeping.keep(@piece, none)
+  keeping.keep(@settled, none)
   transport.seek(0.0)
 }
 
 // One surprise just takes the place of another, or a run of them would bury the earlier songs.
-pub fn open_surprise(take made: Song) {
-  if @piece == @surprises.last() and not is_liked_surprise() {
-    change(it => it = copy made)
+fn open_surprise(take made: Song, made_from: Song) {
+  if made_from == @surprises.last() and not is_liked_surprise(made_from) {
+    record_edit(made)
     transport.seek(0.0)
   } else {
     open(made)
@@ -112,16 +122,11 @@ pub fn open_surprise(take made: Song) {
   @surprises.push(made)
 }
 
-fn is_liked_surprise() -> Bool { @surprises.has(@piece) and keeping.is_liked(@piece) }
+fn is_liked_surprise(shown: Song) -> Bool { @surprises.has(shown) and keeping.is_liked(shown) }
 
 // Undo and Redo can lead from one surprise to another, so they too move on from one that's liked.
 fn go_back_to(take version: Song) {
-  keeping.keep(version, if is_liked_surprise() { none } else { @piece })
-  play(version)
-}
-
-fn play(take changed: Song) {
-  replay = continuity.beat_to_replay(@piece, changed, transport.beat)
-  @piece = changed
-  if replay is some(beat) { transport.seek(F64(beat)) }
+  keeping.keep(version, if is_liked_surprise(@settled) { none } else { @settled })
+  transport.replay_change(@settled, version)
+  @settled = version
 }
