@@ -32,6 +32,10 @@ class Tab:
             if reply.get("id") == self.count:
                 return reply["result"]
 
+    def wait_for_event(self, method):
+        while self.next_message().get("method") != method:
+            pass
+
     def next_message(self):
         while b"\0" not in self.unread:
             more = self.process.stdout.read(65536)

@@ -38,10 +38,8 @@ def wait_for_page(tab):
 
 
 def reload(tab):
-    """Leaves and comes back, since Page.reload answers while the old page is still there."""
-    address = tab.run("location.href")
-    tab.call("Page.navigate", url="about:blank")
-    tab.call("Page.navigate", url=address)
+    tab.call("Page.reload")
+    tab.wait_for_event("Page.frameNavigated")
     wait_for_page(tab)
 
 
