@@ -373,7 +373,7 @@ test "a surprise whose link was copied, in any tab, is lost only by writing over
   var tabs = [open_tab("/"), open_tab("/")]
   tabs[1].click("Surprise me")
   tabs[0].reload()
-  var surprises: List<Song> = [saved_song(tabs[1])], wanted = List<Song>()
+  var made: List<Song> = [saved_song(tabs[1])], wanted = List<Song>()
   for _ in 0..40 {
     tab = tabs[1]
     before = saved_song(tab)
@@ -382,12 +382,12 @@ test "a surprise whose link was copied, in any tab, is lost only by writing over
     match moves[rng.below(moves.size)] {
       :surprise => {
         tab.click("Surprise me")
-        surprises.push(saved_song(tab))
+        made.push(saved_song(tab))
       }
       :copy_link => {
         code = copied_link(tab).trim_prefix("/#{link_prefix}")
         copied = song_in_link(code) else panic("the link holds no song")
-        if surprises.has(copied) { wanted.push(copied) }
+        if made.has(copied) { wanted.push(copied) }
       }
       :undo => if tab.is_enabled("Undo") { tab.click("Undo") }
       :redo => if tab.is_enabled("Redo") { tab.click("Redo") }

@@ -1,7 +1,7 @@
-// The song that's being worked on, and its history.
+// The song that's being worked on, and its history. keeping.stet says which songs are kept.
 import extra/undo
 import ../rules/song { Change, Kid, Song }
-import ./keeping
+import ./keeping { Reason }
 import ./strokes
 import ./transport
 
@@ -27,9 +27,6 @@ pub live piece = strokes.draft else @settled
 pub var history = undo.History<Song>.new(200)
 var gesture: Gesture? = none
 
-// Every surprise since the page was loaded, since Undo can bring back any of them.
-var surprises = List<Song>()
-
 // The child whose routine is on show.
 pub var kid = Kid.mia
 pub live chosen = @piece.child(@kid).with_implied_plan(@belt_steps)
@@ -49,8 +46,8 @@ pub fn act(take what: Action) {
     :redo => redo_change()
     :choose(next) => choose(next)
     :visit(shared) => visit(shared)
-    :open(other) => open(other)
-    :surprise(made, made_from) => open_surprise(made, made_from)
+    :open(other) => move_on_to(other, :opened)
+    :surprise(made, made_from) => move_on_to(made, :surprised(made_from))
   }
 }
 
@@ -70,7 +67,7 @@ pub fn record_edit(take changed: Song, during: Gesture? = none) {
   if changed == @settled { return }
   if during is none or during != @gesture { @history.record(@settled) }
   @gesture = during
-  keeping.keep(changed, @settled)
+  keeping.save(changed, @settled, :edited)
   @settled = changed
 }
 
@@ -104,29 +101,15 @@ fn visit(take shared: Song) {
   transport.seek(0.0)
 }
 
-fn open(take other: Song) {
+// Saves another song, and shows it from the top.
+fn move_on_to(take other: Song, reason: Reason) {
+  keeping.save(other, @settled, reason)
   visit(other)
-  keeping.keep(@settled, none)
   transport.seek(0.0)
 }
 
-// One surprise just takes the place of another, or a run of them would bury the earlier songs.
-fn open_surprise(take made: Song, made_from: Song) {
-  if made_from == @surprises.last() and not is_liked_surprise(made_from) {
-    record_edit(made)
-    transport.seek(0.0)
-  } else {
-    open(made)
-  }
-
-  @surprises.push(made)
-}
-
-fn is_liked_surprise(shown: Song) -> Bool { @surprises.has(shown) and keeping.is_liked(shown) }
-
-// Undo and Redo can lead from one surprise to another, so they too move on from one that's liked.
 fn go_back_to(take version: Song) {
-  keeping.keep(version, if is_liked_surprise(@settled) { none } else { @settled })
+  keeping.save(version, @settled, :undone_or_redone)
   transport.replay_change(@settled, version)
   @settled = version
 }
