@@ -1,8 +1,8 @@
 // Where someone chooses a harmony and a meeting beat, and is offered a routine.
 import icons { Icon }
-import ../rules/planner { Beat, Proposal, Refusal, Request }
+import ../rules/planner { Proposal, Refusal, Request }
 import ../rules/plans { share_a_beat }
-import ../rules/routine { Move, moves_of }
+import ../rules/routine { Beat, Move, moves_of }
 import ../rules/speed { Gait, Limit, Speed, ratio_text, riding, sound_text, verb }
 import ../state/planning
 import ../state/studio

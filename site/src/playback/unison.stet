@@ -2,8 +2,8 @@
 // meet Gran only because the tape is as long as the belt that the planner was given.
 import ../rules/child { Child }
 import ../rules/meeting { keeps_every_meeting, meets_in_every_round }
-import ../rules/planner { Beat, BeltSteps, Request, meets_on }
-import ../rules/routine { Routine, steady_walk }
+import ../rules/planner { Request, meets_on }
+import ../rules/routine { Beat, BeltSteps, Routine, steady_walk }
 import ../rules/song { Song }
 import ../voice/recording { Tape }
 import ./playhead { sound_under }

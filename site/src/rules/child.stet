@@ -1,9 +1,9 @@
 // A child, whose routine is always within their speed limit.
 import json { Json }
-import ./planner { Beat, BeltSteps, Proposal, Request }
+import ./planner { Proposal, Request }
 import ./plans { covers, fits, in_use, is_kept_in_tune, share_a_beat, with_plan }
 import ./replanning { is_worked_out_by_splicing, stays_worked_out }
-import ./routine { Routine, max_beats }
+import ./routine { Beat, BeltSteps, Routine, max_beats }
 import ./speed { Limit, Speed, is_named, slowed_to_named, walking }
 
 // The number of beats in a round. A meeting needs one beat before it.

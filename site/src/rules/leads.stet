@@ -1,7 +1,7 @@
 // How far a child is from Gran, through one round.
-import ./planner { Beat, BeltSteps, Request, is_in_step }
+import ./planner { Request, is_in_step }
 import ./plans { in_use }
-import ./routine { Routine }
+import ./routine { Beat, BeltSteps, Routine }
 import ./speed { steps_per_tile, walking }
 
 // How a round ends for a child. Beats are counted from 0 in that round, and a lead is in steps.

@@ -1,7 +1,7 @@
 // A meeting is planned for the first round. These proofs show that it comes again in every round.
 import ./child { Child }
-import ./planner { Beat, BeltSteps, Request, is_in_step, meets_on }
-import ./routine { Resolution, Routine, steady_walk, total }
+import ./planner { Request, is_in_step, meets_on }
+import ./routine { Beat, BeltSteps, Resolution, Routine, steady_walk, total }
 import ./speed { steps_per_tile, walking }
 
 // At each instant from the meeting beat of any round to the end of that round, the child is at

@@ -3,16 +3,15 @@
 // A harmony is a speed, so holding one carries a child ahead or leaves them behind. The planner
 // holds it for as long as it can, and spends the beats that are left on the way back. The belt is
 // a loop, so gaining or losing a whole lap is one way back.
+//
+// There are two searches for that. way_back/any_speed.stet always runs first. way_back/in_tune.stet
+// runs after it, and only if the way back has to be in tune and the one that was found isn't.
 import json { Json }
-import ./routine { Routine, max_beats, total }
-import ./speed { Gait, Limit, Speed, is_named, steps_per_tile, walking }
-import ./tuning
-
-// A beat of a round, counted from 0.
-pub type Beat = Int where 0 <= it < max_beats
-
-// The length of the loop, in steps.
-pub type BeltSteps = Int where 1 <= it <= 10_000
+import ./routine { Beat, BeltSteps, Routine, repeated, total }
+import ./speed { Limit, Speed, is_named, steps_per_tile, walking }
+import ./way_back/allowed { Allowed }
+import ./way_back/any_speed
+import ./way_back/in_tune
 
 // The harmony begins on the beat `start`, and the child is in step as the beat `meeting` begins.
 pub data Request {
@@ -30,18 +29,6 @@ pub data Proposal { routine: Routine, harmony_beats: Int }
 
 pub type Refusal = too_fast | too_soon
 
-// The speeds that a child may use on the way back.
-pub data Allowed { slowest: Speed, fastest: Speed } where slowest <= 0 <= fastest
-
-pub fn Allowed.named_speeds(self) -> List<Speed> {
-  claim every speed in result { is_named(speed) and @slowest <= speed <= @fastest }
-  claim every gait: Gait {
-    not (@slowest <= gait.speed <= @fastest) or result.has(gait.speed)
-  }
-
-  Gait.all.map(gait => gait.speed).filter(it => @slowest <= it <= @fastest)
-}
-
 // Both are at the same place on the belt, though one may have been round more often.
 pub spec fn is_in_step(routine: Routine, beat: Size, belt_steps: BeltSteps) -> Bool {
   (routine.steps_by(beat) - beat * steps_per_tile).floor_mod(belt_steps) == 0
@@ -53,13 +40,6 @@ pub spec fn meets_on(routine: Routine, meeting: Beat, belt_steps: BeltSteps) -> 
   meeting < routine.beats()
     and is_in_step(routine, meeting, belt_steps)
     and every beat in meeting..routine.beats() { routine.speeds[beat] == walking }
-}
-
-// Some distance that these speeds can cover in this many beats ends `gap` steps round the loop.
-spec fn can_cover(gap: Int, beats: Int, allowed: Allowed, belt_steps: BeltSteps) -> Bool {
-  any distance in allowed.slowest * beats..=allowed.fastest * beats {
-    (distance - gap).floor_mod(belt_steps) == 0
-  }
 }
 
 fn Request.allowed(self, limit: Limit) -> Allowed {
@@ -104,7 +84,7 @@ pub fn propose(
   claim if request.harmony.abs() <= limit and not request.keeps_in_tune {
     every held in (if succeeds { result.harmony_beats } else { 0 }) + 1
         ..=request.meeting - request.start {
-      not can_cover(
+      not any_speed.can_cover(
         gap - request.harmony * held,
         request.meeting - request.start - held,
         request.allowed(limit),
@@ -123,7 +103,7 @@ pub fn propose(
   claim if request.harmony.abs() <= limit and request.keeps_in_tune {
     every held in (if succeeds { result.harmony_beats } else { 0 }) + 1
         ..=request.meeting - request.start {
-      not tuning.can_cover(
+      not in_tune.can_cover(
         gap - request.harmony * held,
         request.meeting - request.start - held,
         request.allowed(limit),
@@ -157,112 +137,10 @@ fn there_and_back(
   allowed: Allowed,
   belt_steps: BeltSteps,
 ) -> (Beat, List<Speed>)? {
-  (held, distance) = try longest_hold(request.harmony, beats, owed, allowed, belt_steps)
-  back = way_back(distance, beats - held, allowed)
+  // If no speeds at all will do, named ones won't.
+  (held, back) = try any_speed.longest_hold(request.harmony, beats, owed, allowed, belt_steps)
   if not request.keeps_in_tune or back.all(is_named) { return (held, back) }
-  tuning.longest_hold(request.harmony, beats, owed, allowed, belt_steps)
-}
-
-// The most beats that the harmony can last, and the distance that the other beats have to cover.
-fn longest_hold(
-  harmony: Speed,
-  beats: Beat,
-  owed: Int,
-  allowed: Allowed,
-  belt_steps: BeltSteps,
-) -> (Beat, Int)? {
-  claim if result is some((held, distance)) {
-    1 <= held <= beats
-      and allowed.slowest * (beats - held) <= distance <= allowed.fastest * (beats - held)
-      and (harmony * held + distance - owed).floor_mod(belt_steps) == 0
-  }
-
-  claim every longer in (if result is some((held, _)) { held + 1 } else { 1 })..=beats {
-    not can_cover(owed - harmony * longer, beats - longer, allowed, belt_steps)
-  }
-
-  for held in reverse 1..=beats {
-    if distance_for(owed - harmony * held, beats - held, allowed, belt_steps) is some(distance) {
-      return (held, distance)
-    }
-  }
-
-  none
-}
-
-// A distance within reach that ends `gap` steps round the loop. It's the shortest one forward if
-// that will do, and otherwise the shortest one backward.
-fn distance_for(gap: Int, beats: Beat, allowed: Allowed, belt_steps: BeltSteps) -> Int? {
-  claim (result is not none) == can_cover(gap, beats, allowed, belt_steps)
-  claim if result is some(distance) {
-    allowed.slowest * beats <= distance <= allowed.fastest * beats
-      and (distance - gap).floor_mod(belt_steps) == 0
-  }
-
-  forward = gap.floor_mod(belt_steps)
-  backward = forward - belt_steps
-  prove (forward - gap).floor_mod(belt_steps) == 0 and (backward - gap).floor_mod(belt_steps) == 0
-  if forward <= allowed.fastest * beats { return forward }
-  if backward >= allowed.slowest * beats { return backward }
-  none
-}
-
-// Speeds that cover exactly this distance. Named ones are in tune, so they're tried first.
-fn way_back(distance: Int, beats: Beat, allowed: Allowed) -> List<Speed> {
-  proved require allowed.slowest * beats <= distance <= allowed.fastest * beats
-  claim result.size == beats and total(result) == distance
-  claim every speed in result { allowed.slowest <= speed <= allowed.fastest }
-
-  if beats == 0 { return [] }
-  if closest_gaits(distance, beats, allowed) is some(blend) { return blend.speeds(beats) }
-  slower = distance.floor_div(beats)
-  faster = min(slower + 1, allowed.fastest)
-  Blend { first: faster, first_beats: distance.floor_mod(beats), second: slower }.speeds(beats)
-}
-
-// One speed for some beats, and then another for the rest.
-data Blend { first: Speed, first_beats: Beat, second: Speed }
-
-fn Blend.distance(self, beats: Beat) -> Int {
-  @first * @first_beats + @second * (beats - @first_beats)
-}
-
-fn Blend.speeds(self, beats: Beat) -> List<Speed> {
-  proved require @first_beats <= beats
-  claim result.size == beats and total(result) == @distance(beats)
-  claim every speed in result { speed == @first or speed == @second }
-
-  repeated(@first, @first_beats) + repeated(@second, beats - @first_beats)
-}
-
-// Of the blends of two named speeds that cover the distance, the one that changes speed least.
-fn closest_gaits(distance: Int, beats: Beat, allowed: Allowed) -> Blend? {
-  claim if result is some(blend) {
-    blend.first_beats <= beats
-      and blend.distance(beats) == distance
-      and allowed.slowest <= blend.first <= allowed.fastest
-      and allowed.slowest <= blend.second <= allowed.fastest
-  }
-
-  named = allowed.named_speeds()
-  var blends = List<Blend>()
-  for first in named {
-    for second in named {
-      for first_beats in 0..=beats {
-        blend = Blend { first, first_beats, second }
-        if blend.distance(beats) == distance { blends.push(blend) }
-      }
-    }
-  }
-
-  blends.min_by(blend => (Int(blend.first) - blend.second).abs())
-}
-
-fn repeated(speed: Speed, beats: Size) -> List<Speed> {
-  claim result.size == beats and total(result) == speed * beats
-  claim every each in result { each == speed }
-
-  List.filled(beats, speed)
+  in_tune.longest_hold(request.harmony, beats, owed, allowed, belt_steps)
 }
 
 // An offer whose way back is in tune anyway is just the same when that's asked for.

@@ -1,4 +1,5 @@
 import ./helpers { runs }
+import ./speed { Gait }
 
 const walk = Routine { speeds: List.filled(16, walking) }
 

@@ -1,7 +1,7 @@
 // A plan is a request that a child has taken up. Its beats run from its start through its meeting,
 // which may be past the end of the round.
-import ./planner { BeltSteps, Request, is_in_step }
-import ./routine { Routine }
+import ./planner { Request, is_in_step }
+import ./routine { BeltSteps, Routine }
 import ./speed { walking }
 
 pub fn covers(plan: Request, beat: Int) -> Bool { plan.start <= beat <= plan.meeting }

@@ -1,7 +1,7 @@
 // Why plans can be worked out one after another: each depends only on the beats before it.
 import ./child { Child }
-import ./planner { BeltSteps, Request }
-import ./routine { Routine }
+import ./planner { Request }
+import ./routine { BeltSteps, Routine }
 
 // The two have the same limit and round, and the same speeds before the beat `end`.
 pub spec fn are_alike_until(one: Child, other: Child, end: Int) -> Bool {

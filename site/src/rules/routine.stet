@@ -7,6 +7,12 @@ import ./speed { Speed, steps_per_tile, walking }
 
 pub const max_beats = 24
 
+// A beat of a round, counted from 0.
+pub type Beat = Int where 0 <= it < max_beats
+
+// The length of the loop, in steps.
+pub type BeltSteps = Int where 1 <= it <= 10_000
+
 // One speed for each beat of a round. When the round ends, the routine starts again from wherever
 // it has got to.
 pub data Routine { speeds: List<Speed> } where 1 <= speeds.size <= max_beats
@@ -63,6 +69,13 @@ pub fn Routine.spliced(self, other: Routine, start: Size, end: Size) -> Routine 
 }
 
 pub fn total(speeds: [Speed]) -> Int { speeds.sum(speed => Int(speed)) }
+
+pub fn repeated(speed: Speed, beats: Size) -> List<Speed> {
+  claim result.size == beats and total(result) == speed * beats
+  claim every each in result { each == speed }
+
+  List.filled(beats, speed)
+}
 
 pub fn moves_of(speeds: [Speed]) -> List<Move> {
   var moves = List<Move>()

@@ -1,7 +1,8 @@
 // Songs to start from. Each shows off a different thing that the belt can do.
 import ../voice/phrase { max_tiles }
 import ../voice/recording { Note }
-import ./planner { Beat, Request }
+import ./planner { Request }
+import ./routine { Beat }
 import ./song { Kid, Song, Tune }
 import ./speed { Gait }
 

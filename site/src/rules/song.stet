@@ -3,8 +3,8 @@ import json { Json }
 import ../voice/phrase { Phrase, max_tiles }
 import ../voice/recording { Note, Recording, Tempo, Timbre }
 import ./child { Child, RoundLength }
-import ./planner { BeltSteps, Request }
-import ./routine { Routine }
+import ./planner { Request }
+import ./routine { BeltSteps, Routine }
 import ./speed { Limit, Speed, steps_per_tile }
 
 pub table Kid | title: Str | usual_limit: Limit {

@@ -2,7 +2,8 @@
 import random { Rng }
 import ../voice/phrase { max_tiles }
 import ../voice/recording { Note }
-import ./planner { Beat, Request }
+import ./planner { Request }
+import ./routine { Beat }
 import ./song { Kid, Song, Tune }
 import ./speed { Gait, riding, walking }
 

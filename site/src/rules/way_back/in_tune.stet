@@ -1,7 +1,8 @@
-// Finds a way back that has only named speeds, and so is in tune.
-import ./planner { Allowed, Beat, BeltSteps }
-import ./routine { total }
-import ./speed { Gait, Speed, is_named }
+// The planner's second search, for a way back that has only named speeds, and so is in tune. Those
+// can't add up to every distance, so it builds a table of the ones that they can.
+import ../routine { Beat, BeltSteps, total }
+import ../speed { Gait, Speed, is_named }
+import ./allowed { Allowed }
 
 // One allowed named speed for each of this many beats can add up to the distance.
 spec fn adds_up(distance: Int, beats: Int, allowed: Allowed) -> Bool {
@@ -73,8 +74,8 @@ fn Reach.add_beat(edit self) {
   @rows.push(row)
 }
 
-// The shortest distance within reach that ends `gap` steps round the loop.
-fn Reach.distance_for(self, gap: Int, beats: Beat, belt_steps: BeltSteps) -> Int? {
+// The shortest distance within reach, forward or backward, that ends `gap` steps round the loop.
+fn Reach.shortest_distance(self, gap: Int, beats: Beat, belt_steps: BeltSteps) -> Int? {
   require beats < @rows.size
   claim (result is not none) == can_cover(gap, beats, @allowed, belt_steps)
   claim if result is some(distance) {
@@ -151,7 +152,7 @@ pub fn longest_hold(
 
   var reach = Reach(allowed)
   for held in reverse 1..=beats {
-    if reach.distance_for(owed - harmony * held, beats - held, belt_steps) is some(distance) {
+    if reach.shortest_distance(owed - harmony * held, beats - held, belt_steps) is some(distance) {
       return (held, reach.way_back(distance, beats - held))
     }
 

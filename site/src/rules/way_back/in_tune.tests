@@ -1,7 +1,7 @@
-import ./helpers { runs }
-import ./planner { Proposal, Refusal, Request }
-import ./routine { Routine }
-import ./speed { Limit }
+import ../helpers { runs }
+import ../planner { Proposal, Refusal, Request }
+import ../routine { Routine }
+import ../speed { Limit }
 
 const named: List<Int> = [120, 100, 90, 80, 75, 72, 60, 45, 40, 30, 0, -30, -60, -90, -120]
 const walk = Routine { speeds: List.filled(24, Speed(60)) }
