@@ -1,6 +1,6 @@
 // The bar under the picture, which starts and stops the walkway.
 import icons { Icon }
-import ../rules/child { RoundLength }
+import ../rules/routine { RoundLength }
 import ../state/performer
 import ../state/studio
 import ../state/transport

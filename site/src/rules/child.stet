@@ -1,13 +1,10 @@
 // A child, whose routine is always within their speed limit.
 import json { Json }
 import ./planner { Proposal, Request }
-import ./plans { covers, fits, in_use, is_kept_in_tune, share_a_beat, with_plan }
+import ./plans { as_wish, covers, fits, in_use, is_kept_in_tune, share_a_beat, with_plan }
 import ./replanning { is_worked_out_by_splicing, stays_worked_out }
-import ./routine { Beat, BeltSteps, Routine, max_beats }
+import ./routine { Beat, BeltSteps, RoundLength, Routine }
 import ./speed { Limit, Speed, is_named, slowed_to_named, walking }
-
-// The number of beats in a round. A meeting needs one beat before it.
-pub type RoundLength = Int where 2 <= it <= max_beats
 
 pub table Warning | text: Str {
   misfit          | "plan doesn't fit"
@@ -118,7 +115,7 @@ pub spec fn Child.is_redrawn(
     return self == Child { ..before, is_on_belt: true }
   }
 
-  @is_refitted(before.drawn(beat, speed), belt_steps, from: beat)
+  @is_replanned(before.drawn(beat, speed), belt_steps, from: beat)
 }
 
 // Too fast a speed becomes the child's top speed.
@@ -129,7 +126,7 @@ pub fn Child.set_speed(edit self, beat: Size, speed: Speed, belt_steps: BeltStep
   if beat >= @routine.beats() { return }
   @is_on_belt = true
   if @routine.speeds[beat] == within(speed, @limit) { return }
-  self = @drawn(beat, speed).refitted(belt_steps, from: beat)
+  self = @drawn(beat, speed).replanned(belt_steps, from: beat)
 }
 
 // The child with another limit, and any beats that would be too fast slowed down. A limit needn't
@@ -156,9 +153,9 @@ pub fn Child.slowed(self, limit: Limit) -> Child {
 }
 
 pub fn Child.set_limit(edit self, limit: Limit, belt_steps: BeltSteps) {
-  claim @is_refitted((old self).slowed(limit), belt_steps, from: 0)
+  claim @is_replanned((old self).slowed(limit), belt_steps, from: 0)
 
-  self = @slowed(limit).refitted(belt_steps)
+  self = @slowed(limit).replanned(belt_steps)
 }
 
 // The child with their routine cut short, or filled out with walking.
@@ -177,21 +174,24 @@ pub fn Child.resized(self, beats: RoundLength) -> Child {
   var speeds = copy @routine.speeds
   speeds.truncate(beats)
   speeds.grow_by(beats - speeds.size, walking)
-  Child { ..copy self, routine: Routine { speeds }, wish: fitted(@plan_shown() else @wish, beats) }
+  Child { ..copy self, routine: Routine { speeds }, wish: as_wish(@plan_shown() else @wish, beats) }
 }
 
-// The plan that the wish stands for. A short round can make several look alike, and then it's the
-// first, whichever of them are kept in tune.
+// The plan that the planner's fields are showing, if any.
 fn Child.plan_shown(self) -> Request? {
-  if not @plans.any(plan => fitted(plan, @routine.beats()) == @wish) { return none }
+  // The switch has to match too. If it has been flipped since, the fields hold a new wish.
+  if not @plans.any(plan => as_wish(plan, @routine.beats()) == @wish) { return none }
+
+  // A short round can make several plans look alike. The fields then stand for the first, whichever
+  // of them are kept in tune, so the switch has no say in which it is.
   @plans.first_where(plan => {
-    Request { ..fitted(plan, @routine.beats()), keeps_in_tune: @wish.keeps_in_tune } == @wish
+    Request { ..as_wish(plan, @routine.beats()), keeps_in_tune: @wish.keeps_in_tune } == @wish
   })
 }
 
 pub fn Child.set_round(edit self, beats: RoundLength, belt_steps: BeltSteps) {
   claim @routine.beats() == beats
-  claim @is_refitted((old self).resized(beats), belt_steps, from: 0)
+  claim @is_replanned((old self).resized(beats), belt_steps, from: 0)
 
   // The harm: the child loses a plan, is put on or off the belt, or has a drawn beat changed.
   claim @plans == old @plans and @is_on_belt == old @is_on_belt
@@ -199,19 +199,14 @@ pub fn Child.set_round(edit self, beats: RoundLength, belt_steps: BeltSteps) {
     @is_planned(at, from: 0) or now == ((old @routine).speeds.get(at) else walking)
   }
 
-  self = @resized(beats).refitted(belt_steps)
+  self = @resized(beats).replanned(belt_steps)
 }
 
 pub fn Child.set_wish(edit self, wish: Request) {
   claim self == Child { ..old self, wish: @wish }
   claim if wish.meeting < @routine.beats() { @wish == wish }
 
-  @wish = fitted(wish, @routine.beats())
-}
-
-fn fitted(wish: Request, beats: RoundLength) -> Request {
-  meeting = min(wish.meeting, beats - 1)
-  Request { ..wish, meeting, start: min(wish.start, meeting - 1) }
+  @wish = as_wish(wish, @routine.beats())
 }
 
 pub fn Child.proposal(self, belt_steps: BeltSteps) -> Proposal {
@@ -252,7 +247,7 @@ pub spec fn Child.has_worked_out(
 
 // This child is `before` with each plan that starts on `from` or later worked out afresh, and no
 // other beat changed.
-pub spec fn Child.is_refitted(self, before: Child, belt_steps: BeltSteps, from: Size) -> Bool {
+pub spec fn Child.is_replanned(self, before: Child, belt_steps: BeltSteps, from: Size) -> Bool {
   self == Child { ..before, routine: @routine }
     and @routine.beats() == before.routine.beats()
     and (every beat, speed in @routine.speeds {
@@ -264,8 +259,8 @@ pub spec fn Child.is_refitted(self, before: Child, belt_steps: BeltSteps, from: 
 }
 
 // Works out each plan that starts on `from` or later, in order.
-pub fn Child.refitted(self, belt_steps: BeltSteps, from: Size = 0) -> Child {
-  claim result.is_refitted(self, belt_steps, from: from)
+pub fn Child.replanned(self, belt_steps: BeltSteps, from: Size = 0) -> Child {
+  claim result.is_replanned(self, belt_steps, from: from)
 
   var child = copy self
   for at, plan in @plans {
@@ -327,18 +322,18 @@ pub fn Child.taking_up(self, belt_steps: BeltSteps) -> Child? {
 
 // This child has taken up the wish of `before`, and had the later plans worked out afresh. They're
 // unchanged if the planner refused.
-pub spec fn Child.is_replanned(self, before: Child, belt_steps: BeltSteps) -> Bool {
+pub spec fn Child.is_given_wish(self, before: Child, belt_steps: BeltSteps) -> Bool {
   given = before.taking_up(belt_steps) else return self == before
-  @is_refitted(given, belt_steps, from: before.wish.meeting) and fits(@wish, @routine, belt_steps)
+  @is_replanned(given, belt_steps, from: before.wish.meeting) and fits(@wish, @routine, belt_steps)
 }
 
 // The child as they'd be if they were given their wish, or as they are if the planner refuses.
 pub fn Child.following_wish(self, belt_steps: BeltSteps) -> Child {
-  claim result.is_replanned(self, belt_steps)
+  claim result.is_given_wish(self, belt_steps)
   claim result.routine.beats() == @routine.beats() and result.limit == @limit
 
   given = @taking_up(belt_steps) else return self
-  given.refitted(belt_steps, from: @wish.meeting)
+  given.replanned(belt_steps, from: @wish.meeting)
 }
 
 // The child without a plan, walking on the beats that it had.
@@ -358,13 +353,13 @@ pub fn Child.without(self, removed: Request) -> Child {
 // A plan that the child doesn't have is ignored.
 pub fn Child.remove_plan(edit self, removed: Request, belt_steps: BeltSteps) {
   claim if (old @plans).has(removed) {
-    @is_refitted((old self).without(removed), belt_steps, from: removed.meeting)
+    @is_replanned((old self).without(removed), belt_steps, from: removed.meeting)
   } else {
     self == old self
   }
 
   if @plans.has(removed) {
-    self = @without(removed).refitted(belt_steps, from: removed.meeting)
+    self = @without(removed).replanned(belt_steps, from: removed.meeting)
   }
 }
 

@@ -1,7 +1,7 @@
 // A plan is a request that a child has taken up. Its beats run from its start through its meeting,
 // which may be past the end of the round.
 import ./planner { Request, is_in_step }
-import ./routine { BeltSteps, Routine }
+import ./routine { BeltSteps, RoundLength, Routine }
 import ./speed { walking }
 
 pub fn covers(plan: Request, beat: Int) -> Bool { plan.start <= beat <= plan.meeting }
@@ -31,7 +31,8 @@ pub fn with_plan(plans: [Request], new: Request) -> List<Request> {
   all
 }
 
-// The plan with its meeting no later than the last beat, if that leaves a beat for the harmony.
+// The plan with its meeting no later than the last beat, if that leaves a beat for the harmony. A
+// plan's start never moves, so otherwise it has to wait for a longer round.
 pub fn in_use(plan: Request, beats: Size) -> Request? {
   claim (result is not none) == (plan.start < beats - 1)
   claim if result is some(used) {
@@ -44,6 +45,13 @@ pub fn in_use(plan: Request, beats: Size) -> Request? {
 
   if plan.start >= beats - 1 { return none }
   Request { ..plan, meeting: min(plan.meeting, beats - 1) }
+}
+
+// A request as the planner's fields show it. It's the same as `in_use` wherever that has an answer.
+// But the fields can't be left empty, so here the start moves back too if it has to.
+pub fn as_wish(request: Request, beats: RoundLength) -> Request {
+  meeting = min(request.meeting, beats - 1)
+  Request { ..request, meeting, start: min(request.start, meeting - 1) }
 }
 
 // The routine takes up the plan's harmony at its start, and is with Gran on its meeting beat.

@@ -7,6 +7,9 @@ import ./speed { Speed, steps_per_tile, walking }
 
 pub const max_beats = 24
 
+// The number of beats in a round. A meeting needs one beat before it.
+pub type RoundLength = Int where 2 <= it <= max_beats
+
 // A beat of a round, counted from 0.
 pub type Beat = Int where 0 <= it < max_beats
 

@@ -2,9 +2,9 @@
 import json { Json }
 import ../voice/phrase { Phrase, max_tiles }
 import ../voice/recording { Note, Recording, Tempo, Timbre }
-import ./child { Child, RoundLength }
+import ./child { Child }
 import ./planner { Request }
-import ./routine { BeltSteps, Routine }
+import ./routine { BeltSteps, RoundLength, Routine }
 import ./speed { Limit, Speed, steps_per_tile }
 
 pub table Kid | title: Str | usual_limit: Limit {
@@ -64,7 +64,7 @@ pub fn Song.rewrite(edit self, words: Words) {
     if @belt_steps() == (old self).belt_steps() {
       @child(kid) == (old self).child(kid)
     } else {
-      @child(kid).is_refitted(
+      @child(kid).is_replanned(
         (old self).child(kid).with_implied_plan((old self).belt_steps()),
         @belt_steps(),
         from: 0,
@@ -78,21 +78,21 @@ pub fn Song.rewrite(edit self, words: Words) {
   if new_steps == old_steps { return }
   for at, edit child in @children {
     invariant every done in 0..at {
-      @children[done].is_refitted(
+      @children[done].is_replanned(
         (old @children)[done].with_implied_plan(old_steps),
         new_steps,
         from: 0,
       )
     }
 
-    child = child.with_implied_plan(old_steps).refitted(new_steps)
+    child = child.with_implied_plan(old_steps).replanned(new_steps)
   }
 }
 
 pub fn Song.resize(edit self, beats: RoundLength) {
   claim self == Song { ..old self, beats, children: @children }
   claim every kid: Kid {
-    @child(kid).is_refitted(
+    @child(kid).is_replanned(
       (old self).child(kid).with_implied_plan(@belt_steps()).resized(beats),
       @belt_steps(),
       from: 0,
@@ -102,7 +102,7 @@ pub fn Song.resize(edit self, beats: RoundLength) {
   belt_steps = @belt_steps()
   for at, edit child in @children {
     invariant every done in 0..at {
-      @children[done].is_refitted(
+      @children[done].is_replanned(
         (old @children)[done].with_implied_plan(belt_steps).resized(beats),
         belt_steps,
         from: 0,
@@ -134,12 +134,12 @@ pub fn Song.change(edit self, kid: Kid, change: Change) {
   claim match change {
     :speed(beat, speed) => @child(kid).is_redrawn(before, beat, speed, @belt_steps())
     :limit(limit) => @child(kid).limit == limit
-      and @child(kid).is_refitted(before.slowed(limit), @belt_steps(), from: 0)
+      and @child(kid).is_replanned(before.slowed(limit), @belt_steps(), from: 0)
     :on_belt(is_on_belt) => @child(kid).is_on_belt == is_on_belt
     :wish(wish) => wish.meeting >= @beats or @child(kid).wish == wish
-    :follow_wish => @child(kid).is_replanned(before, @belt_steps())
+    :follow_wish => @child(kid).is_given_wish(before, @belt_steps())
     :remove_plan(plan) => not before.plans.has(plan)
-      or @child(kid).is_refitted(before.without(plan), @belt_steps(), from: plan.meeting)
+      or @child(kid).is_replanned(before.without(plan), @belt_steps(), from: plan.meeting)
   }
 
   // No beat changes unless it was asked to, or belongs to a plan that's worked out afresh.
