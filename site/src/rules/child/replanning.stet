@@ -79,7 +79,7 @@ pub fn Child.replanned(self, belt_steps: BeltSteps, from: Size = 0) -> Child {
 }
 
 // The two have the same limit and round, and the same speeds before the beat `end`.
-spec fn are_alike_until(one: Child, other: Child, end: Int) -> Bool {
+pub spec fn are_alike_until(one: Child, other: Child, end: Int) -> Bool {
   one.limit == other.limit
     and one.routine.beats() == other.routine.beats()
     and every beat, speed in one.routine.speeds {
@@ -92,7 +92,7 @@ proof fn depends_on_earlier_beats(one: Child, other: Child, plan: Request, belt_
   claim one.routine_for(plan, belt_steps) == other.routine_for(plan, belt_steps)
 }
 
-proof fn is_worked_out_by_splicing(
+pub proof fn is_worked_out_by_splicing(
   earlier: Child,
   now: Child,
   plan: Request,
@@ -115,7 +115,7 @@ proof fn is_worked_out_by_splicing(
 }
 
 // A change after a plan's meeting doesn't disturb it.
-proof fn stays_worked_out(
+pub proof fn stays_worked_out(
   earlier: Child,
   now: Child,
   plan: Request,
