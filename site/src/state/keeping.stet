@@ -21,6 +21,7 @@ pub type Reason =
   | undone_or_redone
   // A scene or an earlier song was opened.
   | opened
+  // It was made from the song on show, along with any draft that was on that.
   | surprised(made_from: Song)
 
 live saved = storage.slot("song", Scene.announcement.song())

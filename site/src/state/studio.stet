@@ -18,6 +18,7 @@ pub type Action =
   | visit(Song)
   // Moves on to a scene or an earlier song.
   | open(Song)
+  // Moves on to a surprise.
   | surprise(Song, made_from: Song)
 
 // The song that's seen and heard is the settled one, unless a stroke's draft lies over it.
