@@ -1,7 +1,7 @@
 import test_tabs { BrowserTab, css, open_tab, role, wait }
 import ./helpers {
-  NoSpeakers, UnopenedSpeakers, belt_print, choose, fill_in, give, open_just_gran, open_scene,
-  open_with_two_plans,
+  NoSpeakers, UnopenedSpeakers, belt_print, choose, fifth, fill_in, give, listed_plans,
+  offered_steps, open_just_gran, open_scene, open_with_two_plans,
 }
 
 with test_tabs, Speakers = UnopenedSpeakers {}
@@ -9,6 +9,24 @@ with test_tabs, Speakers = UnopenedSpeakers {}
 test "the phrase is printed on the belt" {
   tab = open_tab("/")
   expect belt_print(tab) == "THEMO-VINGWALK-WAYISEN-DING"
+}
+
+test "the README's example runs as it's shown" {
+  tab = open_just_gran()
+  expect belt_print(tab) == "PLEASESTANDONTHERIGHT"
+  fill_in(tab, "a fifth up", 1, 7)
+  expect offered_steps(tab) == [
+    "Beats 1–4: run at 1½×: a fifth up",
+    "Beats 5–6: ride: silent",
+    "Beats 7–16: walk with Gran: in step",
+  ]
+  tab.click("Give Mia this routine")
+  expect listed_plans(tab) == [fifth]
+  tab.click("Start the walkway")
+  for (beat, doing) in [(4, "a fifth up"), (5, "silent"), (7, "in step with Gran")] {
+    tab.click("Go to beat {beat}")
+    expect tab.texts(css(".doing"))[0] == doing
+  }
 }
 
 test "the walkway plays at its tempo, pauses, and goes back to the start" {
