@@ -1,8 +1,8 @@
 // The song that's being worked on, and its history. keeping.stet says which songs are kept.
 import extra/undo
+import ../rules/continuity
 import ../rules/song { Change, Kid, Song }
 import ./keeping { Reason }
-import ./strokes
 import ./transport
 
 // Changes that come in a stream. A whole stream is one step for Undo.
@@ -21,9 +21,10 @@ pub type Action =
   // Moves on to a surprise.
   | surprise(Song, made_from: Song)
 
-// The song that's seen and heard is the settled one, unless a stroke's draft lies over it.
+// The song that's seen and heard, and the song as it last went into the history and was saved. They
+// differ only by a stroke's draft, which strokes.stet shows at once and settles later.
+pub var piece = keeping.last_song()
 var settled = keeping.last_song()
-pub live piece = strokes.draft else @settled
 
 pub var history = undo.History<Song>.new(200)
 var gesture: Gesture? = none
@@ -37,11 +38,11 @@ pub live belt_steps = @piece.belt_steps()
 
 pub fn act(take what: Action) {
   // Whatever it is, it interrupts a stroke.
-  strokes.take_back_draft()
+  take_back_draft()
   match take what {
     :change_to(changed, during) => {
-      transport.replay_change(@settled, changed)
-      record_edit(changed, during: during)
+      show(changed)
+      settle(during: during)
     }
     :undo => undo_change()
     :redo => redo_change()
@@ -63,14 +64,24 @@ pub fn change_child(what: Change) {
   change(it => it.change(who, what))
 }
 
-// Puts an edit in the history, and saves it.
-pub fn record_edit(take changed: Song, during: Gesture? = none) {
-  if changed == @settled { return }
+// If a beat that has been played is now different, the walkway goes back to it.
+pub fn show(take changed: Song) {
+  if changed == @piece { return }
+  replay = continuity.beat_to_replay(@piece, changed, transport.beat)
+  @piece = changed
+  if replay is some(beat) { transport.seek(F64(beat)) }
+}
+
+// Puts the edit that's on show in the history, and saves it.
+pub fn settle(during: Gesture? = none) {
+  if @piece == @settled { return }
   if during is none or during != @gesture { @history.record(@settled) }
   @gesture = during
-  keeping.save(changed, @settled, :edited)
-  @settled = changed
+  keeping.save(@piece, @settled, :edited)
+  @settled = @piece
 }
+
+pub fn take_back_draft() { show(@settled) }
 
 // A field loses the focus just after a stroke begins elsewhere, so each gesture ends only itself.
 pub fn end_gesture(ended: Gesture) {
@@ -98,6 +109,7 @@ fn visit(take shared: Song) {
   if shared == @settled { return }
   @history.record(@settled)
   @gesture = none
+  @piece = shared
   @settled = shared
   transport.seek(0.0)
 }
@@ -111,6 +123,6 @@ fn move_on_to(take other: Song, reason: Reason) {
 
 fn go_back_to(take version: Song) {
   keeping.save(version, @settled, :undone_or_redone)
-  transport.replay_change(@settled, version)
+  show(version)
   @settled = version
 }

@@ -1,8 +1,6 @@
 // The clock that the picture follows.
 import ../playback/orders { Cue }
 import ../playback/timekeeper { Timekeeper }
-import ../rules/continuity
-import ../rules/song { Song }
 import ./performer
 import ./recorder
 import ./studio
@@ -32,11 +30,6 @@ pub fn toggle() {
 pub fn seek(beats: F64) {
   @keeper = Timekeeper(beats)
   @cue = Cue { count: @cue.count + 1, beats }
-}
-
-// Goes back to the first beat that has been played and is now different, if there is one.
-pub fn replay_change(before: Song, after: Song) {
-  if continuity.beat_to_replay(before, after, @beat) is some(changed) { seek(F64(changed)) }
 }
 
 pub fn follow(played: F64, delay: F64) {
